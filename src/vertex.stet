@@ -57,3 +57,24 @@ pub fn folds_flat(angles: Angles, directions: Directions) -> Bool {
       and directions[(i + 2) % 4] == directions[(i + 3) % 4]
   })
 }
+
+pub table Direction.opposite(self) -> Direction {
+  :mountain => :valley
+  :valley   => :mountain
+}
+
+// The sixteen ways to choose directions for four creases.
+pub const all_directions: List<Directions> = list_directions()
+
+fn list_directions() -> List<Directions> {
+  var ways = List<Directions>()
+  for a in Direction.all {
+    for b in Direction.all {
+      for c in Direction.all {
+        for d in Direction.all { ways.push([a, b, c, d]) }
+      }
+    }
+  }
+
+  ways
+}

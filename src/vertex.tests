@@ -7,12 +7,7 @@ fn ways(degrees: [Int; 4]) -> Text {
     degrees[3] * degree,
   ]
   var words = List<Text>()
-  for bits in 0..16 {
-    var directions: Directions = [:mountain; 4]
-    for i in 0..4 {
-      if (bits & (8 >> i)) != 0 { directions[i] = :valley }
-    }
-
+  for directions in all_directions {
     if folds_flat(angles, directions) {
       words.push(directions.map(direction => direction.name[..1].upper_ascii()).join(""))
     }

@@ -1,0 +1,106 @@
+// Searches for a direction for every crease, such that every vertex folds flat.
+import ./vertex { Angles, Direction, Directions, all_directions, folds_flat }
+
+// `creases` holds indexes, in the order that `folds_flat` takes their directions.
+pub data Junction { angles: Angles, creases: [Size; 4] }
+
+// `ends` holds the indexes of the crease's junctions. Creases with the same `polygon` are given the
+// same direction where there's a choice, since a twist like that is the easiest to collapse.
+pub data Crease { ends: [Size; 2], polygon: Size }
+
+pub data Puzzle { junctions: List<Junction>, creases: List<Crease> }
+
+// A direction for each crease that has been decided so far.
+type Choices = List<Direction?>
+
+// Returns a direction for each crease, or none if no choice of directions passes the tests.
+pub fn Puzzle.solve(self) -> List<Direction>? {
+  undecided: Choices = List.filled(@creases.size, none)
+
+  // Backtracking would only reach a hopeless crease after every choice for those before it.
+  for crease in 0..@creases.size {
+    if @after(undecided, crease, :mountain) is none and @after(undecided, crease, :valley) is none {
+      return none
+    }
+  }
+
+  @complete(undecided)
+}
+
+fn Puzzle.complete(self, choices: [Direction?]) -> List<Direction>? {
+  crease = choices.find(none) else return @checked(choices)
+  preferred = @preference(choices, crease)
+  for direction in [preferred, preferred.opposite()] {
+    if @after(choices, crease, direction) is some(next) and @complete(next) is some(answer) {
+      return answer
+    }
+  }
+
+  none
+}
+
+fn Puzzle.checked(self, choices: [Direction?]) -> List<Direction>? {
+  answer = choices.map(choice => choice else panic("every crease has been decided"))
+  if @junctions.all(junction => folds_flat(junction.angles, junction.directions(answer))) {
+    answer
+  } else {
+    none
+  }
+}
+
+pub fn Junction.directions(self, answer: [Direction]) -> Directions {
+  [answer[@creases[0]], answer[@creases[1]], answer[@creases[2]], answer[@creases[3]]]
+}
+
+// The direction that most of the crease's polygon has so far. Mountain wins a tie.
+fn Puzzle.preference(self, choices: [Direction?], crease: Size) -> Direction {
+  var lead = 0
+  for other, choice in choices {
+    if @creases[other].polygon == @creases[crease].polygon and choice is some(direction) {
+      lead += if direction is :mountain { 1 } else { -1 }
+    }
+  }
+
+  if lead >= 0 { :mountain } else { :valley }
+}
+
+// Adds one choice and all that it forces. Returns none if that leaves a junction unable to fold.
+fn Puzzle.after(self, choices: [Direction?], crease: Size, direction: Direction) -> Choices? {
+  var next = copy choices
+  if @decide(edit next, crease, direction) { next } else { none }
+}
+
+fn Puzzle.decide(self, edit choices: Choices, crease: Size, direction: Direction) -> Bool {
+  if choices[crease] is some(chosen) { return chosen == direction }
+  choices[crease] = direction
+
+  for end in @creases[crease].ends {
+    junction = @junctions[end]
+    if not all_directions.any(way => junction.fits(choices, way)) { return false }
+    for slot, other in junction.creases {
+      if junction.forced(choices, slot) is some(needed)
+          and not @decide(edit choices, other, needed) {
+        return false
+      }
+    }
+  }
+
+  true
+}
+
+// If one direction is ruled out for the junction's crease in that slot, returns the other.
+fn Junction.forced(self, choices: [Direction?], slot: Size) -> Direction? {
+  if not @allows(choices, slot, :mountain) { return :valley }
+  if not @allows(choices, slot, :valley) { return :mountain }
+  none
+}
+
+fn Junction.allows(self, choices: [Direction?], slot: Size, direction: Direction) -> Bool {
+  all_directions.any(way => way[slot] == direction and @fits(choices, way))
+}
+
+// Whether the junction folds flat that way, without going against any choice.
+fn Junction.fits(self, choices: [Direction?], way: Directions) -> Bool {
+  [0, 1, 2, 3].all(slot => choices[@creases[slot]] != way[slot].opposite())
+    and folds_flat(@angles, way)
+}

@@ -70,6 +70,9 @@ pub fn Repeat.around_vertex(self, spot: Spot) -> Spot {
   @twin(Spot { ..spot, corner: @corners[spot.corner].previous })
 }
 
+// The same, but clockwise, which is the tile on the other side of this corner's side.
+pub fn Repeat.across_side(self, spot: Spot) -> Spot { @around_tile(@twin(spot)) }
+
 // The corner of the neighboring tile whose side is this one's, run the other way.
 pub fn Repeat.twin(self, spot: Spot) -> Spot {
   twin = @twins[spot.corner]
@@ -86,4 +89,9 @@ pub fn ring(start: Spot, step: fn(Spot) -> Spot) -> List<Spot> {
   }
 
   spots
+}
+
+// Identifies a ring, whichever spot it was started from.
+pub fn lowest_corner(spots: [Spot]) -> Int {
+  spots.map(spot => spot.corner).min() else panic("a ring is never empty")
 }

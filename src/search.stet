@@ -16,39 +16,49 @@ type Choices = List<Direction?>
 // Returns a direction for each crease, or none if no choice of directions passes the tests.
 pub fn Puzzle.solve(self) -> List<Direction>? {
   undecided: Choices = List.filled(@creases.size, none)
-
-  // Backtracking would only reach a hopeless crease after every choice for those before it.
-  for crease in 0..@creases.size {
-    if @after(undecided, crease, :mountain) is none and @after(undecided, crease, :valley) is none {
-      return none
-    }
-  }
-
-  @complete(undecided)
+  var conflicts = List<Size>()
+  @complete(undecided, edit conflicts)
 }
 
-fn Puzzle.complete(self, choices: [Direction?]) -> List<Direction>? {
-  crease = choices.find(none) else return @checked(choices)
+// `conflicts` lists the creases where a choice has failed, and the latest is decided first.
+// Otherwise the search would come back to a hopeless spot once for every unrelated choice before
+// it.
+fn Puzzle.complete(self, choices: [Direction?], edit conflicts: List<Size>) -> List<Direction>? {
+  crease = next_crease(choices, conflicts) else return @checked(choices)
   preferred = @preference(choices, crease)
-  for direction in [preferred, preferred.opposite()] {
-    if @after(choices, crease, direction) is some(next) and @complete(next) is some(answer) {
-      return answer
-    }
-  }
+  @complete_with(choices, crease, preferred, edit conflicts)
+    else @complete_with(choices, crease, preferred.opposite(), edit conflicts)
+}
 
+fn Puzzle.complete_with(
+  self,
+  choices: [Direction?],
+  crease: Size,
+  direction: Direction,
+  edit conflicts: List<Size>,
+) -> List<Direction>? {
+  var next = copy choices
+  if @decide(edit next, crease, direction) { return @complete(next, edit conflicts) }
+
+  conflicts.retain(other => other != crease)
+  conflicts.push(crease)
   none
+}
+
+fn next_crease(choices: [Direction?], conflicts: [Size]) -> Size? {
+  conflicts.last_where(crease => choices[crease] is none) else choices.find(none)
 }
 
 fn Puzzle.checked(self, choices: [Direction?]) -> List<Direction>? {
   answer = choices.map(choice => choice else panic("every crease has been decided"))
-  if @junctions.all(junction => folds_flat(junction.angles, junction.directions(answer))) {
-    answer
-  } else {
-    none
-  }
+  if @accepts(answer) { answer } else { none }
 }
 
-pub fn Junction.directions(self, answer: [Direction]) -> Directions {
+fn Puzzle.accepts(self, answer: [Direction]) -> Bool {
+  @junctions.all(junction => folds_flat(junction.angles, junction.directions(answer)))
+}
+
+fn Junction.directions(self, answer: [Direction]) -> Directions {
   [answer[@creases[0]], answer[@creases[1]], answer[@creases[2]], answer[@creases[3]]]
 }
 
@@ -64,12 +74,7 @@ fn Puzzle.preference(self, choices: [Direction?], crease: Size) -> Direction {
   if lead >= 0 { :mountain } else { :valley }
 }
 
-// Adds one choice and all that it forces. Returns none if that leaves a junction unable to fold.
-fn Puzzle.after(self, choices: [Direction?], crease: Size, direction: Direction) -> Choices? {
-  var next = copy choices
-  if @decide(edit next, crease, direction) { next } else { none }
-}
-
+// Adds one choice and all that it forces. Returns false if that leaves a junction unable to fold.
 fn Puzzle.decide(self, edit choices: Choices, crease: Size, direction: Direction) -> Bool {
   if choices[crease] is some(chosen) { return chosen == direction }
   choices[crease] = direction

@@ -37,3 +37,44 @@ pub fn depth(polygon: [Point], point: Point) -> F64 {
   for side in sides(polygon) { least = min(least, side.offset(point)) }
   least
 }
+
+// Where the segment meets a line, given how far each of its ends is from that line.
+fn Segment.crossing(self, from_offset: F64, to_offset: F64) -> Point {
+  @from.mix(@to, from_offset / (from_offset - to_offset))
+}
+
+// The part of the segment that's on the line or to its left.
+fn Segment.left_of(self, line: Segment) -> Segment? {
+  from_offset = line.offset(@from)
+  to_offset = line.offset(@to)
+  match (from_offset >= 0.0, to_offset >= 0.0) {
+    (true, true) => self
+    (true, false) => Segment { ..self, to: @crossing(from_offset, to_offset) }
+    (false, true) => Segment { ..self, from: @crossing(from_offset, to_offset) }
+    (false, false) => none
+  }
+}
+
+// The part of the segment that's inside the window. An end that's inside is kept exactly.
+pub fn Segment.clip(self, window: [Point]) -> Segment? {
+  var kept = self
+  for line in sides(window) { kept = try kept.left_of(line) }
+  kept
+}
+
+// The part of the polygon that's inside the window, which is empty if they don't meet.
+pub fn clip(polygon: [Point], window: [Point]) -> Polygon {
+  var kept = copy polygon
+  for line in sides(window) {
+    var corners = List<Point>()
+    for side in sides(kept) {
+      part = side.left_of(line) else continue
+      corners.push(part.from)
+      if line.offset(side.to) < 0.0 { corners.push(part.to) }
+    }
+
+    kept = corners
+  }
+
+  kept
+}

@@ -1,0 +1,87 @@
+// The crease pattern: as much of the endless tessellation as fits on the sheet, in millimeters.
+import ./plane { Point, Polygon, Segment }
+import ./pleats { Folds }
+import ./repeat { Repeat, Spot, lowest_corner, ring }
+import ./twist { Twist }
+import ./vertex { Direction }
+
+pub data Crease { line: Segment, direction: Direction }
+
+// The creases stop at the sheet's edge. The facets are whole, so those at the edge overhang it.
+// Wherever creases or facets share a vertex, they have exactly the same coordinates for it.
+pub data Pattern { sheet: Polygon, creases: List<Crease>, facets: List<Polygon> }
+
+// `scale` is the length of a tile's side before it shrinks.
+pub data Layout { repeat: Repeat, twist: Twist, scale: F64 }
+
+// A point that's closer than this to the sheet's edge is on the edge, but for rounding.
+pub const edge_tolerance = 1e-9
+
+pub fn Layout.pattern(self, folds: [Folds], sheet: [Point]) -> Pattern {
+  var pattern = Pattern { sheet, creases: [], facets: [] }
+  (columns, rows) = @reach(sheet)
+  for row in -rows..=rows {
+    for column in -columns..=columns {
+      for corner, fold in folds {
+        spot = Spot { corner, column, row }
+        pattern.add_crease(@line(spot, @repeat.around_tile(spot)), fold.side)
+        pattern.add_crease(@line(spot, @repeat.across_side(spot)), fold.end)
+        for facet in @facets_of(spot) { pattern.add_facet(facet.map(at => @vertex(at))) }
+      }
+    }
+  }
+
+  pattern
+}
+
+// How many columns and rows of repeats it takes to cover the sheet, on each side of the origin.
+fn Layout.reach(self, sheet: [Point]) -> (Int, Int) {
+  cell = @repeat.cell
+  area = cell.across.cross(cell.up) * @scale
+  var columns = 0.0, rows = 0.0
+  for corner in sheet {
+    columns = max(columns, corner.cross(cell.up).abs() / area)
+    rows = max(rows, corner.cross(cell.across).abs() / area)
+  }
+
+  (with_overhang(columns), with_overhang(rows))
+}
+
+// A repeat's facets stick out of its cell, so those of the next two can still reach the sheet.
+fn with_overhang(repeats: F64) -> Int {
+  (repeats.ceil().to_int() else panic("the scale is above 0")) + 2
+}
+
+fn Layout.vertex(self, spot: Spot) -> Point {
+  @twist.apply(@repeat.tile_center(spot), @repeat.point(spot)) * @scale
+}
+
+fn Layout.line(self, from: Spot, to: Spot) -> Segment {
+  Segment { from: @vertex(from), to: @vertex(to) }
+}
+
+// Each tile, hub and pleat belongs to just one of its corners. These are the ones that this has.
+fn Layout.facets_of(self, spot: Spot) -> List<List<Spot>> {
+  tile = ring(spot, at => @repeat.around_tile(at))
+  hub = ring(spot, at => @repeat.around_vertex(at))
+  var facets = [tile, hub].filter(facet => lowest_corner(facet) == spot.corner)
+
+  twin = @repeat.twin(spot)
+  if spot.corner < twin.corner {
+    facets.push([spot, @repeat.across_side(spot), twin, @repeat.around_tile(spot)])
+  }
+
+  facets
+}
+
+// A crease that only runs along the edge, or touches it, folds nothing and is left out.
+fn Pattern.add_crease(edit self, whole: Segment, direction: Direction) {
+  line = whole.clip(@sheet) else return
+  if plane.depth(@sheet, line.middle()) > edge_tolerance / 2.0 {
+    @creases.push(Crease { line, direction })
+  }
+}
+
+fn Pattern.add_facet(edit self, take facet: Polygon) {
+  if not plane.clip(facet, @sheet).is_empty() { @facets.push(facet) }
+}

@@ -1,0 +1,34 @@
+import ./samples { sample, single_twist }
+import ./sheet { Shape }
+import ./tiling { Tiling }
+
+test "a single square twist has twelve creases and nine facets" {
+  expect single_twist().creases.size == 12
+  expect single_twist().facets.size == 9
+}
+
+test "the facets all face up, and add up to the sheet" {
+  pattern =
+    sample(each(Tiling.all), each(Shape.all), scale: each(15.0, 200.0), turn: each(30.0, -50.0))
+  expect pattern.facets.all(facet => plane.area(facet) > 0.0)
+
+  covered = pattern.facets.sum(facet => plane.area(plane.clip(facet, pattern.sheet)))
+  expect (covered - plane.area(pattern.sheet)).abs() < 1e-6
+}
+
+fn perimeter(polygon: [Point]) -> F64 { plane.sides(polygon).sum(side => side.span().length()) }
+
+test "every border between facets is a crease, once" {
+  pattern = sample(each(Tiling.all), each(Shape.all))
+  borders = pattern.facets.sum(facet => perimeter(plane.clip(facet, pattern.sheet)))
+  creased = pattern.creases.sum(crease => crease.line.span().length())
+  expect (borders - perimeter(pattern.sheet) - 2.0 * creased).abs() < 1e-6
+}
+
+fn straddles(a: Segment, b: Segment) -> Bool { a.offset(b.from) * a.offset(b.to) < -1e-12 }
+
+test "no two creases cross, even just short of the limit" {
+  lines =
+    sample(each(Tiling.all), :square, turn: each(53.1, -53.1)).creases.map(crease => crease.line)
+  expect not lines.any(a => lines.any(b => straddles(a, b) and straddles(b, a)))
+}

@@ -15,6 +15,11 @@ pub fn polar(length: F64, degrees: F64) -> Point {
   vec2(length * radians.cos(), length * radians.sin())
 }
 
+// Identifies a point by its exact coordinates.
+pub type PointKey = (u64, u64)
+
+pub fn key(point: Point) -> PointKey { (point.x.bits(), point.y.bits()) }
+
 pub fn sides(polygon: [Point]) -> List<Segment> {
   List.filled_by(polygon.size, i => Segment {
     from: polygon[i],

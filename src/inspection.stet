@@ -1,7 +1,7 @@
 // Measures a finished pattern as a folder would, from its lines alone. The search only saw one
 // repeat and the angles that it was told of, so this shares none of its tests.
 import ./pattern { Pattern }
-import ./plane { Point, PointKey }
+import ./plane { PointKey }
 import ./vertex { Direction }
 
 // A crease as it leaves a vertex. The heading is in degrees.
@@ -24,15 +24,13 @@ fn interior_vertices(pattern: Pattern) -> Map<PointKey, List<Ray>> {
     line = crease.line
     for (here, there) in [(line.from, line.to), (line.to, line.from)] {
       if plane.depth(pattern.sheet, here) <= margin { continue }
-      ray = Ray { heading: heading(there - here), direction: crease.direction }
+      ray = Ray { heading: plane.heading(there - here), direction: crease.direction }
       vertices.get_or_insert(plane.key(here), []).push(ray)
     }
   }
 
   vertices
 }
-
-fn heading(step: Point) -> F64 { step.y.atan2(step.x).to_degrees() }
 
 fn vertex_passes(rays: [Ray]) -> Bool {
   count = rays.size

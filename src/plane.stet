@@ -15,6 +15,8 @@ pub fn polar(length: F64, degrees: F64) -> Point {
   vec2(length * radians.cos(), length * radians.sin())
 }
 
+pub fn heading(step: Point) -> F64 { step.y.atan2(step.x).to_degrees() }
+
 // Identifies a point by its exact coordinates.
 pub type PointKey = (u64, u64)
 

@@ -3,7 +3,7 @@ import ./plane { Point, Polygon, Segment }
 import ./pleats { Folds }
 import ./repeat { Repeat, Spot, lowest_corner, ring }
 import ./twist { Twist }
-import ./vertex { Direction }
+import ./vertex { Direction, degree }
 
 pub data Crease { line: Segment, direction: Direction }
 
@@ -32,6 +32,19 @@ pub fn Layout.pattern(self, folds: [Folds], sheet: [Point]) -> Pattern {
   }
 
   pattern
+}
+
+// The least distance between two opposite creases of a pleat.
+pub fn Layout.narrowest_pleat(self) -> F64 {
+  var shortest = F64.infinity()
+  for corner in 0..@repeat.corners.size {
+    spot = Spot { corner }
+    side = @line(spot, @repeat.around_tile(spot)).span().length()
+    end = @line(spot, @repeat.across_side(spot)).span().length()
+    shortest = min(shortest, min(side, end))
+  }
+
+  shortest * (F64(@twist.pleat_angle) / F64(degree)).to_radians().sin()
 }
 
 // How many columns and rows of repeats it takes to cover the sheet, on each side of the origin.

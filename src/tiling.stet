@@ -1,20 +1,25 @@
 // The eleven tilings by regular polygons that look the same at every vertex. Each side is 1 long.
 import ./plane { Point, Polygon, origin, polar }
+import ./sheet { Shape }
 
-// `polygons` lists the polygons around a vertex, by their numbers of sides.
-pub table Tiling         | polygons: Str {
-  triangle               | "3.3.3.3.3.3"
-  square                 | "4.4.4.4"
-  hexagon                | "6.6.6"
-  trihexagonal           | "3.6.3.6"
-  truncated_square       | "4.8.8"
-  truncated_hexagonal    | "3.12.12"
-  rhombitrihexagonal     | "3.4.6.4"
-  truncated_trihexagonal | "4.6.12"
-  snub_square            | "3.3.4.3.4"
-  snub_hexagonal         | "3.3.3.3.6"
-  elongated_triangular   | "3.3.3.4.4"
+// `polygons` lists the polygons around a vertex, by their numbers of sides. `sheet` is the shape of
+// paper that suits the tiling's symmetry.
+pub table Tiling         | polygons: Str | sheet: Shape {
+  triangle               | "3.3.3.3.3.3" | :hexagon
+  square                 | "4.4.4.4"     | :square
+  hexagon                | "6.6.6"       | :hexagon
+  trihexagonal           | "3.6.3.6"     | :hexagon
+  truncated_square       | "4.8.8"       | :square
+  truncated_hexagonal    | "3.12.12"     | :hexagon
+  rhombitrihexagonal     | "3.4.6.4"     | :hexagon
+  truncated_trihexagonal | "4.6.12"      | :hexagon
+  snub_square            | "3.3.4.3.4"   | :square
+  snub_hexagonal         | "3.3.3.3.6"   | :hexagon
+  elongated_triangular   | "3.3.3.4.4"   | :square
 }
+
+// The name as it's typed on the command line.
+pub fn Tiling.title(self) -> Text { @name.replace("_", "-") }
 
 pub type Sides = Int where 3 <= it <= 12
 

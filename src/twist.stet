@@ -8,8 +8,6 @@ pub type Turn = F64 where -180.0 <= it <= 180.0, "has to be from -180 to 180 deg
 pub type Twist {
   // How a tile's sides are scaled and turned, as a complex factor.
   pub readonly side: Point,
-  // The same for the step between two tiles' centers, which becomes the end of their pleat.
-  pub readonly gap: Point,
   // Every pleat is a parallelogram. This is its angle where the tile's side begins.
   pub readonly pleat_angle: Angle,
 }
@@ -22,12 +20,13 @@ pub fn crossing_limit(shrink: Shrink) -> F64 { kept_fraction(shrink).acos().to_d
 // Returns none if the pleats would be shut or inside out, which makes creases cross.
 pub fn Twist.of(shrink: Shrink, turn: Turn) -> Twist? {
   side = polar(kept_fraction(shrink), turn)
-  gap = polar(1.0, 0.0) - side
 
-  // In the tiling, a side is at right angles to the step between the centers on either side of it.
+  // The end of a pleat is the step between its two tiles' centers, times this factor. In the
+  // tiling, that step is at right angles to the side that they share.
+  gap = polar(1.0, 0.0) - side
   degrees = 90.0 + gap.cross(side).atan2(gap.dot(side)).to_degrees()
   rounded = (degrees * F64(degree)).round().to_int() else panic("an angle is finite")
-  Twist { side, gap, pleat_angle: try Angle.of(rounded) }
+  Twist { side, pleat_angle: try Angle.of(rounded) }
 }
 
 // Where a point of the tile with that center ends up.

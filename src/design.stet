@@ -1,0 +1,43 @@
+// Turns the folder's choices into a crease pattern, or says why they can't be folded.
+import ./inspection
+import ./pattern { Layout, Pattern }
+import ./pleats
+import ./repeat { Repeat }
+import ./sheet { Shape }
+import ./tiling { Tiling }
+import ./twist { Shrink, Turn, Twist }
+
+// How many times the tiling repeats across the sheet.
+pub type Repeats = Int where it >= 1, "has to be at least 1"
+
+pub data Design { tiling: Tiling, shrink: Shrink, turn: Turn, repeats: Repeats, shape: Shape }
+
+pub type Refusal = creases_cross | creases_merge | no_directions
+
+// Creases that are closer than this, in millimeters, can't be told from ones that touch.
+pub const least_gap = 0.01
+
+pub fn Design.pattern(self) -> Pattern {
+  claim if succeeds { inspection.passes(result) }
+
+  twist = Twist.of(@shrink, @turn) else fail Refusal.creases_cross
+  layout = Layout { repeat: Repeat(@tiling), twist, scale: @scale() }
+  if layout.narrowest_pleat() < least_gap { fail Refusal.creases_merge }
+  folds = pleats.choose(layout.repeat, twist.pleat_angle) else fail Refusal.no_directions
+
+  pattern = layout.pattern(folds, @shape.outline())
+  if not inspection.passes(pattern) { panic("a vertex of the drawn pattern doesn't fold flat") }
+  pattern
+}
+
+fn Design.scale(self) -> F64 {
+  cell = @tiling.cell()
+  sheet.width / F64(@repeats) / max(cell.across.length(), cell.up.length())
+}
+
+pub fn Design.title(self) -> Text {
+  "{@tiling.title()} ({@tiling.polygons}), shrink {@shrink}%, twist {@turn}°"
+}
+
+// Everything that the program makes says this.
+pub const caution = "Locally foldable only: each vertex folds flat, but layers might still collide."

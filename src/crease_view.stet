@@ -1,0 +1,51 @@
+// Draws the crease pattern, to be printed and folded with the ink facing up.
+import markup
+import ./pattern { Pattern }
+import ./svg { Page }
+import ./vertex { Direction }
+
+// Enough for another origami program to measure the angles between the shortest creases.
+const places = 6
+
+const full_width = 0.35
+
+pub fn draw(title: Str, pattern: Pattern) -> Text {
+  outline = svg.points(pattern.sheet, places)
+  picture: Html = """
+    {creases(pattern, :valley)}
+    {creases(pattern, :mountain)}
+    <polygon class="sheet" fill="none" stroke="#222" stroke-width="{full_width}" points="{outline}"/>
+    """
+  legend: Html = """
+    {lines(:mountain, full_width, "M0 -1h10")}<text x="12">mountain</text>
+    {lines(:valley, full_width, "M34 -1h10")}<text x="46">valley</text>
+    """
+  Page { title, background: "#fff", ink: "#222", picture, legend }.text()
+}
+
+fn creases(pattern: Pattern, direction: Direction) -> Html {
+  var path = ""
+  for crease in pattern.creases {
+    if crease.direction == direction {
+      path.add("\nM{svg.point(crease.line.from, places)}L{svg.point(crease.line.to, places)}")
+    }
+  }
+
+  lines(direction, line_width(pattern), path)
+}
+
+// A dense pattern gets finer lines.
+fn line_width(pattern: Pattern) -> F64 { min(full_width, 10.0 / F64(pattern.facets.size).sqrt()) }
+
+// Valleys are dashed, so that a print in black and white still works.
+fn lines(direction: Direction, width: F64, path: Str) -> Html {
+  (color, dashes) = match direction {
+    :mountain => ("#c62828", "none")
+    :valley => ("#1565c0", "{(4.0 * width).to_fixed(4)} {(3.0 * width).to_fixed(4)}")
+  }
+
+  """
+    <path class="{direction.name}" fill="none" stroke="{color}" stroke-width="{width.to_fixed(4)}"
+      stroke-linecap="round" stroke-dasharray="{dashes}" d="{path}"/>
+    """
+}

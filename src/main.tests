@@ -1,0 +1,54 @@
+// These run the real main on a simulated machine.
+import server/scenarios { CommandResult, read_file, run_command }
+
+fn with_tool(scene: fn()) {
+  scenarios.run(main, autostart: false, files: [("taken", "")], scene)
+}
+
+test "a design is saved and summed up" with scenarios {
+  with_tool(() => {
+    expect run_command("fold square --shrink 80 --twist 30 --repeats 1 --out new/one")
+      == CommandResult {
+        stdout: """
+          square (4.4.4.4), shrink 80%, twist 30°
+          creases.svg: 8 mountains and 4 valleys, on a sheet 180 mm wide
+          Locally foldable only: each vertex folds flat, but layers might still collide.
+
+          """,
+      }
+
+    expect read_file("new/one/creases.svg")?.starts_with("<svg ") == true
+  })
+}
+
+test "every tiling folds with the default settings" with scenarios {
+  name = each(Tiling.all).title()
+  with_tool(() => {
+    expect run_command("fold {name} -r 2 -o out").stdout.starts_with("{name} (")
+  })
+}
+
+test "a refusal leaves the last design's pictures alone" with scenarios {
+  with_tool(() => {
+    expect run_command("fold square -o out").exit_code == 0
+    before = read_file("out/creases.svg")
+    expect run_command("fold square -t 60 -o out")
+      == CommandResult { exit_code: 1, stderr: "twistfold: this twist makes creases cross\n" }
+    expect read_file("out/creases.svg") == before
+  })
+}
+
+test "a number that's out of range is a usage error" with scenarios {
+  option = each("-s 0", "-s 100", "-s -5", "-s nan", "-t 181", "-t inf", "-r 0", "--sheet round")
+  with_tool(() => {
+    expect run_command("fold square {option} -o out").exit_code == 2
+    expect read_file("out/creases.svg") is none
+  })
+}
+
+test "a folder that can't be made is reported" with scenarios {
+  with_tool(() => {
+    run = run_command("fold square -o taken")
+    expect run.exit_code == 3 and run.stdout == "" and run.stderr.contains("taken")
+  })
+}

@@ -46,7 +46,7 @@ pub fn depth(polygon: [Point], point: Point) -> F64 {
 }
 
 // Where the segment meets a line, given how far each of its ends is from that line.
-fn Segment.crossing(self, from_offset: F64, to_offset: F64) -> Point {
+pub fn Segment.crossing(self, from_offset: F64, to_offset: F64) -> Point {
   @from.mix(@to, from_offset / (from_offset - to_offset))
 }
 
@@ -85,3 +85,21 @@ pub fn clip(polygon: [Point], window: [Point]) -> Polygon {
 
   kept
 }
+
+// The smallest upright rectangle around some points.
+pub data Bounds { low: Point, high: Point }
+
+pub fn Bounds.around(points: [Point]) -> Bounds {
+  require points.size > 0
+
+  var low = points[0], high = points[0]
+  for point in points {
+    low = low.min(point)
+    high = high.max(point)
+  }
+
+  Bounds { low, high }
+}
+
+pub fn Bounds.extent(self) -> Point { @high - @low }
+pub fn Bounds.center(self) -> Point { @low.mix(@high, 0.5) }

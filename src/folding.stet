@@ -32,18 +32,16 @@ fn mirror(step: Point, axis: Point) -> Point {
 
 // Folds the sheet, and turns the result to hang as straight as the flat sheet did.
 pub fn fold(pattern: Pattern) -> List<Piece> {
-  var pieces = List<Piece>()
-  for facet, motion in motions(pattern.facets) {
+  motions = reflections(pattern.facets)
+  upright = straightening(pattern.facets, motions)
+  List.filled_by(motions.size, facet => {
     flat = plane.clip(pattern.facets[facet], pattern.sheet)
-    pieces.push(Piece { flat, folded: flat.map(corner => motion.apply(corner)) })
-  }
-
-  straighten(edit pieces)
-  pieces
+    Piece { flat, folded: flat.map(corner => motions[facet].apply(corner).rotate(upright)) }
+  })
 }
 
 // The middle facet stays still, and the rest are reached from it, a crease at a time.
-fn motions(facets: [Polygon]) -> List<Motion> {
+fn reflections(facets: [Polygon]) -> List<Motion> {
   var left_of = Map<(PointKey, PointKey), Size>()
   for facet, corners in facets {
     for side in plane.sides(corners) { left_of[(key(side.from), key(side.to))] = facet }
@@ -68,17 +66,15 @@ fn motions(facets: [Polygon]) -> List<Motion> {
   found.map(motion => motion else panic("a sheet is all in one piece"))
 }
 
-// Undoes the rotation that best fits the fold, by least squares over the pieces' corners.
-fn straighten(edit pieces: List<Piece>) {
+// The rotation that best lines the folded facets' centers up with the flat ones, by least squares.
+// Their corners would bias it, since each facet also turns about its own center.
+fn straightening(facets: [Polygon], motions: [Motion]) -> Point {
   var fit = origin
-  for piece in pieces {
-    for i, flat in piece.flat {
-      fit += vec2(piece.folded[i].dot(flat), piece.folded[i].cross(flat))
-    }
+  for facet, corners in facets {
+    flat = plane.center(corners)
+    folded = motions[facet].apply(flat)
+    fit += vec2(folded.dot(flat), folded.cross(flat))
   }
 
-  rotation = plane.polar(1.0, plane.heading(fit))
-  for edit piece in pieces {
-    for edit corner in piece.folded { corner = corner.rotate(rotation) }
-  }
+  plane.polar(1.0, plane.heading(fit))
 }

@@ -49,3 +49,10 @@ test "an unturned square grid folds to a smaller upright square" {
   at = top_right.flat.find_max_by(corner => corner.x + corner.y) else panic("empty")
   expect (top_right.folded[at] - vec2(54.0, 54.0)).length() < 1e-6
 }
+
+test "rows of twists hang level" {
+  pieces = fold(sample(each(Tiling.square, Tiling.hexagon), :hexagon))
+  neighbor = pieces.first_where(piece => plane.depth(piece.flat, vec2(30.0, 0.0)) > 0.0)
+    else panic("missing")
+  expect is_near(plane.heading(plane.center(neighbor.folded)), 0.0)
+}

@@ -1,6 +1,7 @@
 import cli
 import io
 import system
+import ./backlit_view { Backlit }
 import ./crease_view
 import ./design { Design, Refusal, Repeats, caution }
 import ./pattern { Pattern }
@@ -10,7 +11,7 @@ import ./twist { Shrink, Turn }
 
 // Designs twist fold tessellations, and shows how they look against a window.
 type Command =
-  | fold(tiling: Tiling, Options)  // write a tiling's crease pattern
+  | fold(tiling: Tiling, Options)  // write a tiling's crease pattern and its backlit view
 
 data Options {
   shrink: Shrink = 40.0,  // how much of its width each tile loses
@@ -33,12 +34,16 @@ Options is cli.Cli {
 fn fold(design: Design, folder: Path) {
   pattern = design.pattern()
   creases = crease_view.draw(design.title(), pattern)
+  backlit = Backlit(pattern)
+  view = backlit.draw(design.title())
 
   io.make_folders(folder)
   io.save("{folder}/creases.svg", creases)
+  io.save("{folder}/backlit.svg", view)
 
   Console.print(design.title())
   Console.print("creases.svg: {crease_counts(pattern)}, on a sheet {sheet.width} mm wide")
+  Console.print("backlit.svg: {folded_size(backlit)}")
   Console.print(caution)
 }
 
@@ -46,6 +51,12 @@ fn crease_counts(pattern: Pattern) -> Text {
   mountains = pattern.creases.count(crease => crease.direction == :mountain)
   valleys = pattern.creases.size - mountains
   "{mountains.with_noun("mountain", "mountains")} and {valleys.with_noun("valley", "valleys")}"
+}
+
+fn folded_size(backlit: Backlit) -> Text {
+  extent = backlit.bounds.extent()
+  most = backlit.counts.last() else panic("folded paper has a layer")
+  "folds to {extent.x.to_fixed(0)} by {extent.y.to_fixed(0)} mm, up to {most.with_noun("layer", "layers")} thick"
 }
 
 fn explain(refusal: Refusal) -> Text {

@@ -12,12 +12,14 @@ test "a design is saved and summed up" with scenarios {
         stdout: """
           square (4.4.4.4), shrink 80%, twist 30°
           creases.svg: 8 mountains and 4 valleys, on a sheet 180 mm wide
+          backlit.svg: folds to 132 by 132 mm, up to 9 layers thick
           Locally foldable only: each vertex folds flat, but layers might still collide.
 
           """,
       }
 
-    expect read_file("new/one/creases.svg")?.starts_with("<svg ") == true
+    expect read_file("new/one/creases.svg")?.contains(`class="mountain"`) == true
+    expect read_file("new/one/backlit.svg")?.contains(`class="paper"`) == true
   })
 }
 

@@ -32,6 +32,13 @@ pub fn sides(polygon: [Point]) -> List<Segment> {
 // The area is negative if the corners run clockwise.
 pub fn area(polygon: [Point]) -> F64 { sides(polygon).sum(side => side.from.cross(side.to)) / 2.0 }
 
+// The average of the corners.
+pub fn center(polygon: [Point]) -> Point {
+  var total = origin
+  for corner in polygon { total += corner }
+  total * (1.0 / F64(polygon.size))
+}
+
 pub fn Segment.span(self) -> Point { @to - @from }
 pub fn Segment.middle(self) -> Point { @from.mix(@to, 0.5) }
 

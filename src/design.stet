@@ -1,7 +1,7 @@
 // Turns the folder's choices into a crease pattern, or says why they can't be folded.
 import ./inspection
 import ./pattern { Layout, Pattern }
-import ./pleats
+import ./pleats { Folds }
 import ./repeat { Repeat }
 import ./sheet { Shape }
 import ./tiling { Tiling }
@@ -20,14 +20,35 @@ pub const least_gap = 0.01
 pub fn Design.pattern(self) -> Pattern {
   claim if succeeds { inspection.passes(result) }
 
+  (layout, folds) = @plan()
+  pattern = layout.pattern(folds, @shape.outline())
+  if not inspection.passes(pattern) { panic("a vertex of the drawn pattern doesn't fold flat") }
+  pattern
+}
+
+// Everything that can refuse a design is here, and none of it takes longer for more repeats.
+fn Design.plan(self) -> (Layout, List<Folds>) {
   twist = Twist.of(@shrink, @turn) else fail Refusal.creases_cross
   layout = Layout { repeat: Repeat(@tiling), twist, scale: @scale() }
   if layout.narrowest_pleat() < least_gap { fail Refusal.creases_merge }
   folds = pleats.choose(layout.repeat, twist.pleat_angle) else fail Refusal.no_directions
+  (layout, folds)
+}
 
-  pattern = layout.pattern(folds, @shape.outline())
-  if not inspection.passes(pattern) { panic("a vertex of the drawn pattern doesn't fold flat") }
-  pattern
+fn Design.is_accepted(self) -> Bool {
+  _ = @plan() catch Refusal(_) { return false }
+  true
+}
+
+// The least and the most whole degrees of twist that would be accepted, with the other choices as
+// they are. So would any twist between them, in either direction.
+pub fn Design.working_turns(self) -> (Int, Int)? {
+  var working = List<Int>()
+  for degrees in 0..90 {
+    if (Design { ..self, turn: F64(degrees) }).is_accepted() { working.push(degrees) }
+  }
+
+  (try working.first(), try working.last())
 }
 
 fn Design.scale(self) -> F64 {

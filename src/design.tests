@@ -47,3 +47,12 @@ test "whatever isn't refused folds into one whole sheet" (
   paper = folding.fold(pattern).sum(piece => plane.area(piece.folded).abs())
   expect (paper - plane.area(pattern.sheet)).abs() < 1e-6
 }
+
+test "the twists that are suggested are just those that work, either way" {
+  design = Design { ..usual, tiling: each(Tiling.all), shrink: 10.0 }
+  (least, most) = design.working_turns() else panic("nothing works")
+  for degrees in -90..=90 {
+    turned = Design { ..design, turn: F64(degrees) }
+    expect turned.is_accepted() == (least <= degrees.abs() <= most)
+  }
+}

@@ -3,7 +3,7 @@ import io
 import system
 import ./backlit_view { Backlit }
 import ./crease_view
-import ./design { Design, Refusal, Repeats, caution }
+import ./design { Design, Refusal, Repeats, caution, least_gap }
 import ./pattern { Pattern }
 import ./sheet { Shape }
 import ./tiling { Tiling }
@@ -11,19 +11,28 @@ import ./twist { Shrink, Turn }
 
 // Designs twist fold tessellations, and shows how they look against a window.
 type Command =
-  | fold(tiling: Tiling, Options)  // write a tiling's crease pattern and its backlit view
+  | fold(tiling: Tiling, FoldOptions)  // write a tiling's crease pattern and its backlit view
+  | list(ListOptions)                  // list the tilings, and the twists that work for each
 
-data Options {
-  shrink: Shrink = 40.0,  // how much of its width each tile loses
-  twist: Turn = 30.0,     // how far each tile turns, counterclockwise
-  repeats: Repeats = 5,   // how many times the tiling repeats across the sheet
-  sheet: Shape?,          // the paper's shape, if not the one that suits the tiling
-  out: cli.File,          // the folder for the pictures
+const usual_shrink = 40.0
+const usual_repeats = 5
+
+data ListOptions {
+  shrink: Shrink = usual_shrink,  // how much of its width each tile loses
+}
+
+data FoldOptions {
+  shrink: Shrink = usual_shrink,     // how much of its width each tile loses
+  twist: Turn = 30.0,                // how far each tile turns, counterclockwise
+  repeats: Repeats = usual_repeats,  // how many times the tiling repeats across the sheet
+  sheet: Shape?,                     // the paper's shape, if not the one that suits the tiling
+  out: cli.File,                     // the folder for the pictures
 }
 
 Command is cli.Cli
+ListOptions is cli.Cli { shrink as "-s --shrink PERCENT" }
 
-Options is cli.Cli {
+FoldOptions is cli.Cli {
   shrink as "-s --shrink PERCENT",
   twist as "-t --twist DEGREES",
   repeats as "-r --repeats",
@@ -59,16 +68,35 @@ fn folded_size(backlit: Backlit) -> Text {
   "folds to {extent.x.to_fixed(0)} by {extent.y.to_fixed(0)} mm, up to {most.with_noun("layer", "layers")} thick"
 }
 
-fn explain(refusal: Refusal) -> Text {
-  match refusal {
-    :creases_cross => "this twist makes creases cross"
-    :creases_merge => "some creases would be less than {design.least_gap} mm apart"
-    :no_directions => "no mountains and valleys pass the local folding tests at this twist"
+fn list(shrink: Shrink) {
+  Console.print("{"tiling".pad_end(24)}{"polygons".pad_end(13)}twists at shrink {shrink}%")
+  for tiling in Tiling.all {
+    design = Design { tiling, shrink, turn: 0.0, repeats: usual_repeats, shape: tiling.sheet }
+    turns = working_turns(design) else "none in whole degrees"
+    Console.print("{tiling.title().pad_end(24)}{tiling.polygons.pad_end(13)}{turns}")
   }
 }
 
-fn main() -> u8 {
-  :fold(tiling, options) = cli.read<Command>("twistfold") catch e { return cli.report(e) }
+fn working_turns(design: Design) -> Text? {
+  (least, most) = try design.working_turns()
+  if least == most { "{least}° either way" } else { "{least}° to {most}° either way" }
+}
+
+fn explain(refusal: Refusal, design: Design) -> Text {
+  limit = twist.crossing_limit(design.shrink).to_fixed(2)
+  reason: Text = match refusal {
+    :creases_cross => "at this shrink, creases cross once the twist reaches {limit}°"
+    :creases_merge => "some creases would be less than {least_gap} mm apart"
+    :no_directions => "no mountains and valleys pass the local folding tests at so small a twist"
+  }
+
+  match working_turns(design) {
+    some(turns) => "{reason}. Try a twist of {turns}."
+    none => "{reason}. Try a shrink nearer 50, or fewer repeats."
+  }
+}
+
+fn run_fold(tiling: Tiling, options: FoldOptions) -> u8 {
   design = Design {
     tiling,
     shrink: options.shrink,
@@ -79,9 +107,20 @@ fn main() -> u8 {
 
   fold(design, options.out.path()) catch e {
     return match e {
-      Refusal(refusal) => io.report(1, "twistfold: {system.unquoted_line(explain(refusal))}")
+      Refusal(refusal) =>
+        io.report(1, "twistfold: {system.unquoted_line(explain(refusal, design))}")
       io.Error(problem) => io.report(3, "twistfold: {problem}")
     }
+  }
+
+  0
+}
+
+fn main() -> u8 {
+  command = cli.read<Command>("twistfold") catch e { return cli.report(e) }
+  match command {
+    :fold(tiling, options) => return run_fold(tiling, options)
+    :list(options) => list(options.shrink)
   }
 
   0

@@ -34,8 +34,11 @@ test "a refusal leaves the last design's pictures alone" with scenarios {
   with_tool(() => {
     expect run_command("fold square -o out").exit_code == 0
     before = read_file("out/creases.svg")
-    expect run_command("fold square -t 60 -o out")
-      == CommandResult { exit_code: 1, stderr: "twistfold: this twist makes creases cross\n" }
+    expect run_command("fold square -t 60 -o out") == CommandResult {
+      exit_code: 1,
+      stderr: "twistfold: at this shrink, creases cross once the twist reaches 53.13°. Try a twist of 0° to 53° either way.\n",
+    }
+
     expect read_file("out/creases.svg") == before
   })
 }
@@ -52,5 +55,31 @@ test "a folder that can't be made is reported" with scenarios {
   with_tool(() => {
     run = run_command("fold square -o taken")
     expect run.exit_code == 3 and run.stdout == "" and run.stderr.contains("taken")
+  })
+}
+
+test "the other refusals also say what to try" with scenarios {
+  with_tool(() => {
+    expect run_command("fold hexagon -t 5 -o out") == CommandResult {
+      exit_code: 1,
+      stderr: "twistfold: no mountains and valleys pass the local folding tests at so small a twist. Try a twist of 13° to 53° either way.\n",
+    }
+
+    expect run_command("fold hexagon -r 100000 -o out") == CommandResult {
+      exit_code: 1,
+      stderr: "twistfold: some creases would be less than 0.01 mm apart. Try a shrink nearer 50, or fewer repeats.\n",
+    }
+  })
+}
+
+test "list has a line for each tiling" with scenarios {
+  with_tool(() => {
+    printed = run_command("list --shrink 50").stdout
+    expect printed.lines().size == 12
+    expect printed.starts_with("""
+      tiling                  polygons     twists at shrink 50%
+      triangle                3.3.3.3.3.3  16° to 59° either way
+      square                  4.4.4.4      0° to 59° either way
+      """)
   })
 }

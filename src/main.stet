@@ -9,6 +9,11 @@ import ./sheet { Shape }
 import ./tiling { Tiling }
 import ./twist { Shrink, Turn }
 
+// A design that's refused leaves the disk as it was.
+claim before io.make_folders(_, _) { Design.pattern returned _ }
+claim before io.save(_, _, _) { Design.pattern returned _ }
+claim never uses files except [io.make_folders, io.save]
+
 // Designs twist fold tessellations, and shows how they look against a window.
 type Command =
   | fold(tiling: Tiling, FoldOptions)  // write a tiling's crease pattern and its backlit view

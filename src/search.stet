@@ -13,8 +13,31 @@ pub data Puzzle { junctions: List<Junction>, creases: List<Crease> }
 // A direction for each crease that has been decided so far.
 type Choices = List<Direction?>
 
+spec fn Junction.folds_with(self, answer: [Direction]) -> Bool {
+  (every crease in @creases { crease < answer.size }) and folds_flat(@angles, [
+    answer[@creases[0]],
+    answer[@creases[1]],
+    answer[@creases[2]],
+    answer[@creases[3]],
+  ])
+}
+
+pub spec fn Puzzle.is_solved_by(self, answer: [Direction]) -> Bool {
+  answer.size == @creases.size and every junction in @junctions { junction.folds_with(answer) }
+}
+
+spec fn leads_to(choices: [Direction?], answer: [Direction]) -> Bool {
+  choices.size == answer.size
+    and every i in 0..choices.size { choices[i] is none or choices[i] == answer[i] }
+}
+
 // Returns a direction for each crease, or none if no choice of directions passes the tests.
 pub fn Puzzle.solve(self) -> List<Direction>? {
+  claim if result is some(answer) { @is_solved_by(answer) }
+  claim every answer: List<Direction> {
+    if @is_solved_by(answer) { result is not none }
+  }
+
   undecided: Choices = List.filled(@creases.size, none)
   var conflicts = List<Size>()
   @complete(undecided, edit conflicts)
@@ -24,6 +47,11 @@ pub fn Puzzle.solve(self) -> List<Direction>? {
 // Otherwise the search would come back to a hopeless spot once for every unrelated choice before
 // it.
 fn Puzzle.complete(self, choices: [Direction?], edit conflicts: List<Size>) -> List<Direction>? {
+  claim if result is some(answer) { @is_solved_by(answer) }
+  claim every answer: List<Direction> {
+    if @is_solved_by(answer) and leads_to(choices, answer) { result is not none }
+  }
+
   crease = next_crease(choices, conflicts) else return @checked(choices)
   preferred = @preference(choices, crease)
   @complete_with(choices, crease, preferred, edit conflicts)
@@ -37,6 +65,14 @@ fn Puzzle.complete_with(
   direction: Direction,
   edit conflicts: List<Size>,
 ) -> List<Direction>? {
+  require crease < choices.size
+  claim if result is some(answer) { @is_solved_by(answer) }
+  claim every answer: List<Direction> {
+    if @is_solved_by(answer) and leads_to(choices, answer) and answer[crease] == direction {
+      result is not none
+    }
+  }
+
   var next = copy choices
   if @decide(edit next, crease, direction) { return @complete(next, edit conflicts) }
 
@@ -55,7 +91,10 @@ fn Puzzle.checked(self, choices: [Direction?]) -> List<Direction>? {
 }
 
 fn Puzzle.accepts(self, answer: [Direction]) -> Bool {
-  @junctions.all(junction => folds_flat(junction.angles, junction.directions(answer)))
+  claim result == @is_solved_by(answer)
+
+  answer.size == @creases.size
+    and @junctions.all(junction => folds_flat(junction.angles, junction.directions(answer)))
 }
 
 fn Junction.directions(self, answer: [Direction]) -> Directions {
@@ -76,17 +115,41 @@ fn Puzzle.preference(self, choices: [Direction?], crease: Size) -> Direction {
 
 // Adds one choice and all that it forces. Returns false if that leaves a junction unable to fold.
 fn Puzzle.decide(self, edit choices: Choices, crease: Size, direction: Direction) -> Bool {
+  require crease < choices.size
+  claim every answer: List<Direction> {
+    if @is_solved_by(answer) and leads_to(old choices, answer) and answer[crease] == direction {
+      result and leads_to(choices, answer)
+    }
+  }
+
   if choices[crease] is some(chosen) { return chosen == direction }
   choices[crease] = direction
 
-  for end in @creases[crease].ends {
-    junction = @junctions[end]
-    if not all_directions.any(way => junction.fits(choices, way)) { return false }
-    for slot, other in junction.creases {
-      if junction.forced(choices, slot) is some(needed)
-          and not @decide(edit choices, other, needed) {
-        return false
-      }
+  [first, second] = @creases[crease].ends
+  @settle(edit choices, first) and @settle(edit choices, second)
+}
+
+// Decides each of a junction's creases that has only one direction left.
+fn Puzzle.settle(self, edit choices: Choices, index: Size) -> Bool {
+  claim every answer: List<Direction> {
+    if @is_solved_by(answer) and leads_to(old choices, answer) {
+      result and leads_to(choices, answer)
+    }
+  }
+
+  junction = @junctions[index]
+  if not junction.allows(choices, 0, :mountain) and not junction.allows(choices, 0, :valley) {
+    return false
+  }
+
+  for slot, crease in junction.creases {
+    invariant every answer: List<Direction> {
+      if @is_solved_by(answer) and leads_to(old choices, answer) { leads_to(choices, answer) }
+    }
+
+    if junction.forced(choices, slot) is some(needed)
+        and not @decide(edit choices, crease, needed) {
+      return false
     }
   }
 
@@ -101,6 +164,13 @@ fn Junction.forced(self, choices: [Direction?], slot: Size) -> Direction? {
 }
 
 fn Junction.allows(self, choices: [Direction?], slot: Size, direction: Direction) -> Bool {
+  require slot < 4
+  claim every answer: List<Direction> {
+    if @folds_with(answer) and leads_to(choices, answer) and answer[@creases[slot]] == direction {
+      result
+    }
+  }
+
   all_directions.any(way => way[slot] == direction and @fits(choices, way))
 }
 

@@ -9,7 +9,17 @@
 1. At every vertex inside my sheet, mountains and valleys differ by exactly two.
 2. At every vertex inside my sheet, the alternating angles have equal sums.
 3. I never get a pattern whose creases cross. A twist that would cross them is refused, and a refusal writes no files.
-4. I'm only told that no mountains and valleys work when none do.
+4. I'm only told that no mountains and valleys work when none do for the repeating pattern.
 5. The backlit view shows my own sheet, folded on every crease, with nothing torn, stretched or lost.
-6. The shade at each spot depends only on how many layers lie there, and more layers are darker.
+6. The shade at each spot depends only on how many layers lie there, and more layers are darker, until no light gets through.
 7. I'm never promised more than local foldability.
+
+## Other rules
+- The sheet is 180 mm wide, to print on A4 or Letter. A hexagon is measured from corner to corner.
+- A design is refused if a pleat would be under 0.01 mm across, since its creases would as good as touch. That's the only limit on repeats.
+- Mountains and valleys repeat after every two repeats of the tiling. A design that can't repeat is refused, even on a sheet so small that it leaves out the part that won't fold.
+- Where there's a choice, a tile's sides all fold the same way, starting with mountains on the largest tiles. The same options always give the same pattern.
+- A twist of 0 is allowed where it folds, and gives plain box pleats.
+- `list` and refusals suggest whole degrees, though `fold` takes fractions. `list` assumes the default repeats.
+- The backlit view is turned level and enlarged to fill its window. Thick designs are shown in thinner paper, so compare shades with a picture's own legend, which has up to twelve swatches. Past about 100 layers, all shades look alike.
+- The legend and the printed thickness come from counting layers along 2,000 lines, so they can miss a speck. The shading misses nothing.

@@ -1,33 +1,15 @@
-import vectors { vec2 }
 import ./design { caution }
 import ./inspection
 import ./pattern { Crease }
-import ./plane { Point, Segment }
+import ./pictures { elements }
+import ./plane
 import ./samples { sample }
+import ./sheet { Shape }
 import ./tiling { Tiling }
-
-fn read_point(text: Str) -> Point {
-  [x, y] = text.split(',').filter_map(number => number.to_float()) else panic("not a point")
-  vec2(x, -y)
-}
-
-// Reads the creases back from the picture, going by the color that each is drawn in.
-fn read_creases(picture: Str) -> List<Crease> {
-  var found = List<Crease>(), direction = Direction.mountain
-  for line in picture.lines() {
-    if line.contains("#c62828") { direction = :mountain }
-    if line.contains("#1565c0") { direction = :valley }
-    rest = line.strip_prefix("M") else continue
-    [from, to] = rest.cut('"').0.split('L').map(read_point) else panic("not a line")
-    found.push(Crease { line: Segment { from, to }, direction })
-  }
-
-  found
-}
 
 test "the picture has every crease, in its place and its color" {
   pattern = sample(:snub_hexagonal, :hexagon)
-  drawn = read_creases(draw("", pattern))
+  drawn = pictures.creases(elements(draw("", pattern)))
   expect drawn.size == pattern.creases.size
   expect pattern.creases.all(crease => drawn.any(other => {
     other.direction == crease.direction
@@ -38,7 +20,37 @@ test "the picture has every crease, in its place and its color" {
 
 test "the creases still pass the local tests as they're written" {
   pattern = sample(each(Tiling.all), :square, turn: each(30.0, -40.0))
-  expect inspection.passes(Pattern { ..pattern, creases: read_creases(draw("", pattern)) })
+  expect inspection.passes(Pattern {
+    ..pattern,
+    creases: pictures.creases(elements(draw("", pattern))),
+  })
 }
 
 expect draw("", samples.single_twist()).contains(caution)
+
+test "the legend names each kind of line, just to the right of it" {
+  legend = elements(draw("", samples.single_twist())).filter(part => part.is_legend)
+  words = legend.filter(part => part.name == "text")
+  expect words.map(word => word.text) == ["mountain", "valley"]
+
+  keys = legend.filter(part => part.name == "path")
+  for word in words {
+    [key] = keys.filter(key => (key.lines()[0].to - word.position()).length() < 4.0)
+      else panic("a word needs one line beside it")
+    expect key.direction().name == word.text
+  }
+}
+
+test "the sheet is drawn 180 mm wide, and a hexagon is measured from corner to corner" {
+  (shape, sides, side) = each((Shape.square, 4, 180.0), (Shape.hexagon, 6, 90.0))
+  [outline] = elements(draw("", sample(:square, shape))).filter(part => part.name == "polygon")
+    else panic("a sheet needs one outline")
+  expect outline.get("fill") == "none" and outline.color("stroke").brightness() < 0.5
+  expect outline.number("stroke-width") > 0.1
+
+  corners = outline.corners()
+  expect corners.size == sides
+  expect plane.sides(corners).all(edge => (edge.span().length() - side).abs() < 1e-5)
+  expect corners.map(corner => corner.x).min() == -90.0
+  expect corners.map(corner => corner.x).max() == 90.0
+}

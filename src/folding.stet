@@ -69,12 +69,15 @@ fn reflections(facets: [Polygon]) -> List<Motion> {
 // The rotation that best lines the folded facets' centers up with the flat ones, by least squares.
 // Their corners would bias it, since each facet also turns about its own center.
 fn straightening(facets: [Polygon], motions: [Motion]) -> Point {
-  var fit = origin
+  var fit = origin, unfolded_fit = 0.0
   for facet, corners in facets {
     flat = plane.center(corners)
     folded = motions[facet].apply(flat)
     fit += vec2(folded.dot(flat), folded.cross(flat))
+    unfolded_fit += flat.length_squared()
   }
 
+  // At half size and with no twist, every center folds to one spot, and the fit is only rounding.
+  if fit.length() <= 1e-9 * unfolded_fit { return unmoved.x_axis }
   plane.polar(1.0, plane.heading(fit))
 }

@@ -56,3 +56,10 @@ test "rows of twists hang level" {
     else panic("missing")
   expect is_near(plane.heading(plane.center(neighbor.folded)), 0.0)
 }
+
+test "a grid that folds into a single stack hangs level too" {
+  scale = each(180.0, 90.0, 60.0, 36.0)
+  pieces = fold(sample(:square, :square, scale: scale, shrink: 50.0, turn: 0.0))
+  extent = plane.Bounds.around(pieces.flat_map(piece => piece.folded)).extent()
+  expect is_near(extent.x, scale / 2.0) and is_near(extent.y, scale / 2.0)
+}

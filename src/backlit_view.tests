@@ -1,4 +1,5 @@
 import ./design { caution }
+import ./pictures { Color, Element, elements }
 import ./samples { sample, single_twist }
 
 test "each facet is one layer, with no shade of its own" {
@@ -23,4 +24,74 @@ test "the folded paper fills the page, above a swatch for each count" {
 
 test "a long legend keeps the thinnest and the thickest" {
   expect spread(List.filled_by(23, i => i + 1)) == [1, 3, 5, 7, 9, 11, 13, 15, 17, 19, 21, 23]
+}
+
+// A grid of equal squares folds into one stack, of 4 layers for a scale of 180 and 576 for 15.
+fn stacked(scale: F64) -> List<Element> {
+  elements(Backlit(sample(:square, :square, scale: scale, shrink: 50.0, turn: 0.0)).draw(""))
+}
+
+fn any_thickness() -> List<Element> {
+  if each(true, false) { return stacked(each(180.0, 60.0, 15.0)) }
+  elements(Backlit(single_twist()).draw(""))
+}
+
+fn first_named(page: [Element], name: Str) -> Element {
+  page.first_where(part => part.name == name) else panic("missing")
+}
+
+// How bright a spot is under that many layers, in a viewer that multiplies colors or one that
+// can't.
+fn brightness(page: [Element], count: Int, multiplies: Bool) -> F64 {
+  layer = first_named(page, "polygon")
+  film = layer.color("fill")
+  opacity = layer.number("fill-opacity")
+  var light = first_named(page, "use").color("fill")
+  for _ in 0..count {
+    light = Color {
+      red: covered(light.red, film.red, opacity, multiplies),
+      green: covered(light.green, film.green, opacity, multiplies),
+      blue: covered(light.blue, film.blue, opacity, multiplies),
+    }
+  }
+
+  light.brightness()
+}
+
+fn covered(light: F64, film: F64, opacity: F64, multiplies: Bool) -> F64 {
+  light * (1.0 - opacity) + opacity * if multiplies { light * film } else { film }
+}
+
+test "each layer darkens a spot, and the first few by enough for a screen to show" {
+  page = any_thickness()
+  multiplies = each(true, false)
+  shades = List.filled_by(31, count => brightness(page, count, multiplies))
+  expect shades[0] > 0.9
+  for count in 1..=30 { expect shades[count] < shades[count - 1] }
+  for count in 1..=5 { expect shades[count] < shades[count - 1] - 3.0 / 255.0 }
+}
+
+test "a thick design is shown in thinner paper, so that light still gets through" {
+  expect 0.3 < brightness(stacked(180.0), 4, true) < 0.7
+  expect 0.3 < brightness(stacked(60.0), 36, true) < 0.7
+}
+
+fn paint(part: Element) -> List<Text> {
+  ["class", "fill", "fill-opacity"].map(key => part.get(key))
+}
+
+test "the layers and the swatches are all the same film, over the same daylight" {
+  page = any_thickness()
+  film = paint(first_named(page, "polygon"))
+  backing = first_named(page, "use")
+  for layer in page.filter(part => part.name == "polygon") {
+    expect paint(layer) == film and "#{layer.get("id")}" == backing.get("href")
+  }
+
+  for _, swatch in page
+      .filter(part => part.is_legend and part.name == "rect")
+      .group_by(part => part.get("x")) {
+    expect paint(swatch[0]) == paint(backing)
+    expect swatch.size > 1 and swatch[1..].all(layer => paint(layer) == film)
+  }
 }

@@ -1,5 +1,9 @@
+import ./crease_view
 import ./folding
-import ./plane
+import ./model
+import ./pictures { elements }
+import ./plane { Segment }
+import ./samples { accepted_design, any_design }
 
 const usual = Design { tiling: :hexagon, shrink: 40.0, turn: 30.0, repeats: 2, shape: :square }
 
@@ -54,5 +58,62 @@ test "the twists that are suggested are just those that work, either way" {
   for degrees in -90..=90 {
     turned = Design { ..design, turn: F64(degrees) }
     expect turned.is_accepted() == (least <= degrees.abs() <= most)
+  }
+}
+
+fn Design.refusal(self) -> Refusal? {
+  _ = @pattern() catch refusal { return refusal }
+  none
+}
+
+test "a design is refused just when the plain model says, and for its reason" (seed: u64) {
+  design = any_design(seed)
+  expect design.refusal() == model.refusal(design)
+}
+
+// With no twist, the square grid's pleats are as wide as what a tile of 180 mm loses or keeps.
+test "a pleat can be as narrow as 0.01 mm" {
+  grid = Design { ..usual, tiling: :square, turn: 0.0, repeats: 1 }
+  expect Design { ..grid, shrink: each(0.0056, 99.9944) }.refusal() is none
+  expect Design { ..grid, shrink: each(0.0055, 99.9945) }.refusal() == :creases_merge
+}
+
+fn Design.drawn_lines(self) -> List<Segment> {
+  pictures.creases(elements(crease_view.draw("", @pattern()))).map(crease => crease.line)
+}
+
+fn is_same_line(a: Segment, b: Segment) -> Bool {
+  (a.from + a.to - b.from - b.to).max_abs_component() < 1e-5
+    and min((a.from - b.from).length(), (a.from - b.to).length()) < 1e-5
+}
+
+test "the drawn creases are those of the tiling, shrunk and turned as was asked" (seed: u64) {
+  design = accepted_design(seed)
+  drawn = design.drawn_lines()
+  wanted = model.creases(design)
+  expect drawn.all(line => wanted.any(other => is_same_line(line, other)))
+
+  sheet = design.shape.outline()
+  for line in wanted.filter(line => plane.depth(sheet, line.middle()) > 1e-4) {
+    expect drawn.count(other => is_same_line(line, other)) == 1
+  }
+}
+
+// The middle tile is 36 mm wide. Turned clockwise, its top left corner rises toward the top middle.
+test "a negative twist turns the tiles clockwise" {
+  design = Design { ..usual, tiling: :square, shrink: 80.0, turn: -30.0, repeats: 1 }
+  expect crease_view.draw("", design.pattern()).contains("M-6.588457,-24.588457L")
+}
+
+// Ends that are only a rounding away from the other line don't count.
+fn straddles(a: Segment, b: Segment) -> Bool {
+  (from, to) = (a.offset(b.from), a.offset(b.to))
+  min(from, to) < -1e-5 and max(from, to) > 1e-5
+}
+
+test "no two drawn creases cross, in any design that the program accepts" (seed: u64) {
+  lines = any_design(seed).drawn_lines() catch Refusal(_) { return }
+  for i, a in lines {
+    expect not lines[..i].any(b => straddles(a, b) and straddles(b, a))
   }
 }

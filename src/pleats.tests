@@ -1,14 +1,6 @@
+import ./model { widest_pleat }
 import ./tiling { Tiling }
 import ./vertex { degree }
-
-// The widest pleat that can fold, worked out by hand. Past 60 degrees, the sides of an equilateral
-// tile or hub would have to alternate, and three can't. In 3.12.12, the hubs' corners of 30 degrees
-// force the same on each triangle. Neither depends on how large the repeat is.
-table widest_pleat(tiling: Tiling) -> Int {
-  :square or :truncated_square or :truncated_trihexagonal => 90
-  :truncated_hexagonal => 30
-  else                 => 60
-}
 
 // The tests only compare angles, and every polygon's is a multiple of 15 degrees. So these are all
 // the searches that the program can ever make.

@@ -1,4 +1,7 @@
-// Patterns for other tests to look at.
+// Patterns and designs for other tests to look at.
+import random
+import ./design { Design }
+import ./model
 import ./pattern { Layout, Pattern }
 import ./pleats
 import ./repeat { Repeat }
@@ -27,4 +30,38 @@ pub fn sample(
 pub fn single_twist() -> Pattern {
   turn = 45.0 - (0.1 / 2.0.sqrt()).asin().to_degrees()
   sample(:square, :square, scale: 360.0, shrink: 90.0, turn: turn)
+}
+
+// Any design with a few repeats. About two in five are refused. It comes from a seed, since
+// generated numbers would crowd at the ends of their ranges.
+pub fn any_design(seed: u64) -> Design {
+  var rng = random.new(seed)
+  draw_design(edit rng)
+}
+
+// The first design that the seed gives, of those that aren't refused.
+pub fn accepted_design(seed: u64) -> Design {
+  var rng = random.new(seed)
+  loop {
+    design = draw_design(edit rng)
+    if model.refusal(design) is none { return design }
+  }
+}
+
+fn draw_design(edit rng: random.Rng) -> Design {
+  tiling = Tiling.all[rng.below(Tiling.all.size)]
+  shape = Shape.all[rng.below(Shape.all.size)]
+  repeats = 1 + rng.below(3)
+
+  // Round numbers put vertices on the sheet's edge, and make angles tie.
+  if rng.below(4) == 0 {
+    shrink = F64(5 + 5 * rng.below(19))
+    return Design { tiling, shape, repeats, shrink, turn: F64(15 * (rng.below(11) - 5)) }
+  }
+
+  // One twist in four is within a hair of crossing, on either side.
+  shrink = 0.05 + 99.9 * rng.float()
+  limit = (1.0 - shrink / 100.0).acos().to_degrees()
+  share = if rng.below(4) == 0 { 0.995 + 0.006 * rng.float() } else { 1.2 * rng.float() }
+  Design { tiling, shape, repeats, shrink, turn: limit * share * F64(2 * rng.below(2) - 1) }
 }

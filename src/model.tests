@@ -1,0 +1,64 @@
+// A slow, plain account of what a design should give, from README.md and NOTES.md. It shares only
+// the tilings, the sheets' outlines and plane geometry with the program.
+import ./design { Design, Refusal }
+import ./plane { Point, Polygon, Segment, polar }
+import ./tiling { Tiling }
+
+// The widest pleat that can fold, worked out by hand. Past 60 degrees, the sides of an equilateral
+// tile or hub would have to alternate, and three can't. In 3.12.12, the hubs' corners of 30 degrees
+// force the same on each triangle. Neither depends on how large the repeat is.
+pub table widest_pleat(tiling: Tiling) -> Int {
+  :square or :truncated_square or :truncated_trihexagonal => 90
+  :truncated_hexagonal => 30
+  else                 => 60
+}
+
+// Shrinks and turns the tiles of a patch, and joins the two copies of each side that they shared.
+// The patch has `reach` cells on each side of the middle one.
+fn pleats(design: Design, reach: Int) -> List<Polygon> {
+  cell = design.tiling.cell()
+  scale = 180.0 / F64(design.repeats) / max(cell.across.length(), cell.up.length())
+  factor = polar(1.0 - design.shrink / 100.0, design.turn)
+  var unpaired = Map<(Int?, Int?), Segment>(), found = List<Polygon>()
+  for tile in cell.repeated(2 * reach + 1).tiles {
+    center = tile.center - cell.shift(reach, reach)
+    for side in plane.sides(tile.corners()) {
+      [from, to] = [side.from, side.to].map(corner => {
+        (center + (corner - tile.center).rotate(factor)) * scale
+      }) else panic("a side has two ends")
+
+      middle = side.middle() * 10.0
+      place = ((middle.x + 0.123).floor().to_int(), (middle.y + 0.123).floor().to_int())
+      if unpaired.swap_remove(place) is some(other) {
+        found.push([to, from, other.to, other.from])
+      } else {
+        unpaired[place] = Segment { from, to }
+      }
+    }
+  }
+
+  found
+}
+
+// Every side of a pleat is a crease, and there are no others.
+pub fn creases(design: Design) -> List<Segment> {
+  sheet = design.shape.outline()
+  pleats(design, design.repeats + 2)
+    .flat_map(pleat => plane.sides(pleat))
+    .filter_map(line => line.clip(sheet))
+}
+
+pub fn refusal(design: Design) -> Refusal? {
+  var narrowest = F64.infinity(), widest_angle = 0.0
+  for pleat in pleats(design, 1) {
+    side = (pleat[1] - pleat[0]).length()
+    end = (pleat[2] - pleat[1]).length()
+    sine = plane.area(pleat) / (side * end)
+    if sine < 1e-9 { return :creases_cross }  // The pleat is shut, or inside out.
+    narrowest = min(narrowest, min(side, end) * sine)
+    widest_angle = max(widest_angle, min(sine, 1.0).asin().to_degrees())
+  }
+
+  if narrowest < 0.01 { return :creases_merge }
+  if widest_angle > F64(widest_pleat(design.tiling)) + 1e-7 { :no_directions } else { none }
+}

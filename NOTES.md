@@ -21,5 +21,6 @@
 - Where there's a choice, a tile's sides all fold the same way, starting with mountains on the largest tiles. The same options always give the same pattern.
 - A twist of 0 is allowed where it folds, and gives plain box pleats.
 - `list` and refusals suggest whole degrees, though `fold` takes fractions. `list` assumes the default repeats.
-- The backlit view is turned level and enlarged to fill its window. Thick designs are shown in thinner paper, so compare shades with a picture's own legend, which has up to twelve swatches. Past about 100 layers, all shades look alike.
+- The backlit view is turned level and enlarged to fill its window. Level is a best fit of all the facets, so a mixed tiling with few repeats can hang some degrees off.
+- Thick designs are shown in thinner paper, so compare shades with a picture's own legend, which has up to twelve swatches. Past about 100 layers, all shades look alike.
 - The legend and the printed thickness come from counting layers along 2,000 lines, so they can miss a speck. The shading misses nothing.

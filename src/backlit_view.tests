@@ -1,6 +1,8 @@
 import ./design { caution }
+import ./model
 import ./pictures { Color, Element, elements }
-import ./samples { sample, single_twist }
+import ./plane { Point }
+import ./samples { accepted_design, sample, single_twist }
 
 test "each facet is one layer, with no shade of its own" {
   picture = Backlit(single_twist()).draw("")
@@ -94,4 +96,35 @@ test "the layers and the swatches are all the same film, over the same daylight"
     expect paint(swatch[0]) == paint(backing)
     expect swatch.size > 1 and swatch[1..].all(layer => paint(layer) == film)
   }
+}
+
+test "the picture is the sheet folded on every crease, and fills the window" (seed: u64) {
+  pattern = accepted_design(seed).pattern()
+  polygons = elements(Backlit(pattern).draw("")).filter(part => part.name == "polygon")
+  expect polygons.size == pattern.facets.size
+
+  var drawn = List<Point>(), wanted = List<Point>()
+  for i, layer in model.layers(pattern) {
+    corners = polygons[i].corners()
+    match layer {
+      some(folded) => {
+        expect corners.size == folded.size
+        drawn.extend(corners)
+        wanted.extend(folded)
+      }
+      none => expect plane.area(corners).abs() < 0.01
+    }
+  }
+
+  // The paper may be turned, enlarged and moved, but only as a whole, and not mirrored.
+  far = drawn.find_max_by(point => (point - drawn[0]).length()) else panic("nothing is drawn")
+  (shown, real) = (drawn[far] - drawn[0], wanted[far] - wanted[0])
+  factor = plane.polar(shown.length() / real.length(), plane.heading(shown) - plane.heading(real))
+  for i, point in drawn {
+    expect (point - drawn[0] - (wanted[i] - wanted[0]).rotate(factor)).length() < 0.003
+  }
+
+  bounds = Bounds.around(drawn)
+  expect bounds.center().length() < 0.003
+  expect (bounds.extent().max_abs_component() - 180.0).abs() < 0.003
 }

@@ -1,11 +1,11 @@
-import ./samples { sample }
+import ./design { Design }
+import ./samples { accepted_design, sample }
 import ./sheet { Shape }
 import ./tiling { Tiling }
 
 fn is_near(a: F64, b: F64) -> Bool { (a - b).abs() < 1e-6 }
 
-test "nothing is stretched or lost" {
-  pattern = sample(each(Tiling.all), each(Shape.all))
+fn expect_nothing_stretched_or_lost(pattern: Pattern) {
   pieces = fold(pattern)
   expect is_near(pieces.sum(piece => plane.area(piece.folded).abs()), plane.area(pattern.sheet))
   for piece in pieces {
@@ -20,15 +20,29 @@ test "nothing is stretched or lost" {
   }
 }
 
-test "nothing is torn, even at the sheet's edge" {
+test "nothing is stretched or lost" {
+  expect_nothing_stretched_or_lost(sample(each(Tiling.all), each(Shape.all)))
+}
+
+fn expect_nothing_torn(pattern: Pattern) {
   var moves = List<Segment>()
-  for piece in fold(sample(each(Tiling.all), :hexagon, turn: each(30.0, -45.0))) {
+  for piece in fold(pattern) {
     for i, from in piece.flat { moves.push(Segment { from, to: piece.folded[i] }) }
   }
 
   expect moves.all(
     a => moves.all(b => (a.from - b.from).length() > 1e-9 or (a.to - b.to).length() < 1e-6)
   )
+}
+
+test "nothing is torn, even at the sheet's edge" {
+  expect_nothing_torn(sample(each(Tiling.all), :hexagon, turn: each(30.0, -45.0)))
+}
+
+test "nothing is torn, stretched or lost in any design" (seed: u64) {
+  pattern = accepted_design(seed).pattern()
+  expect_nothing_torn(pattern)
+  expect_nothing_stretched_or_lost(pattern)
 }
 
 test "the paper turns over at every crease" {
@@ -62,4 +76,23 @@ test "a grid that folds into a single stack hangs level too" {
   pieces = fold(sample(:square, :square, scale: scale, shrink: 50.0, turn: 0.0))
   extent = plane.Bounds.around(pieces.flat_map(piece => piece.folded)).extent()
   expect is_near(extent.x, scale / 2.0) and is_near(extent.y, scale / 2.0)
+}
+
+// Hubs that aren't regular pull the fit a little, so this allows less than an eye would notice.
+test "every tiling's rows hang level at the usual number of repeats" {
+  tiling = each(Tiling.all)
+  turn = each(30.0, -45.0)
+  design = Design { tiling, shrink: each(30.0, 40.0), turn, repeats: 5, shape: tiling.sheet }
+  pieces = fold(design.pattern())
+
+  // These two facets are copies of each other, one repeat apart.
+  cell = tiling.cell()
+  step = cell.across * (36.0 / max(cell.across.length(), cell.up.length()))
+  centers = [origin, step].map(point => {
+    piece = pieces.max_by(piece => plane.depth(piece.flat, point)) else panic("empty")
+    plane.center(piece.folded)
+  })
+
+  row = centers[1] - centers[0]
+  expect row.cross(step).atan2(row.dot(step)).to_degrees().abs() < 0.5
 }

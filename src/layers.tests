@@ -1,7 +1,7 @@
 import vectors { vec2 }
 import ./folding
 import ./pattern { Pattern }
-import ./samples { sample, single_twist }
+import ./samples { accepted_design, sample, single_twist }
 
 fn counts_of(layers: [Polygon]) -> List<Int> { counts(layers, Bounds.around(layers.join([]))) }
 
@@ -43,4 +43,21 @@ test "the counts are those found by trying a grid of points" {
   }
 
   expect [0] + counts_of(layers) == seen.keys().sorted()
+}
+
+// The lines are at most 0.13 mm apart, so they can't miss a spot that's this far from every edge.
+const clearance = 0.15
+
+test "no thickness that covers more than a speck is missed, in any design" (seed: u64) {
+  layers = folding.fold(accepted_design(seed).pattern()).map(piece => piece.folded)
+  found = counts_of(layers)
+  solid = layers.filter(layer => plane.area(layer).abs() > 1e-9)
+  for layer in solid.first_items(20) {
+    point = plane.center(layer)
+    depths =
+      solid.map(other => max(plane.depth(other, point), plane.depth(other.reversed(), point)))
+    if depths.all(depth => depth.abs() > clearance) {
+      expect found.has(depths.count(depth => depth > 0.0))
+    }
+  }
 }

@@ -1,6 +1,8 @@
 // A slow, plain account of what a design should give, from README.md and NOTES.md. It shares only
-// the tilings, the sheets' outlines and plane geometry with the program.
+// the tilings, the sheets' outlines and plane geometry with the program, and folds its patterns.
+import vectors { vec2 }
 import ./design { Design, Refusal }
+import ./pattern { Crease, Pattern }
 import ./plane { Point, Polygon, Segment, polar }
 import ./tiling { Tiling }
 
@@ -61,4 +63,37 @@ pub fn refusal(design: Design) -> Refusal? {
 
   if narrowest < 0.01 { return :creases_merge }
   if widest_angle > F64(widest_pleat(design.tiling)) + 1e-7 { :no_directions } else { none }
+}
+
+// A spot in the middle facet, which stays still. It's in line with no vertices.
+const held = vec2(0.00113, 0.00071)
+
+// Moves points as the paper at `spot` moves, by reflecting them in each crease on the straight way
+// from there to the middle.
+fn folded_with(all: [Crease], spot: Point, points: [Point]) -> Polygon {
+  way = Segment { from: spot, to: held }
+  crossed = all.map(crease => crease.line).filter(line => {
+    way.offset(line.from) * way.offset(line.to) < 0.0
+      and line.offset(spot) * line.offset(held) < 0.0
+  })
+
+  var moved = copy points
+  for line in crossed.sorted_by(
+    line => line.offset(spot) / (line.offset(spot) - line.offset(held))
+  ) {
+    left = line.span().perpendicular().normalize_or_zero()
+    moved = moved.map(point => point - left * (2.0 * line.offset(point)))
+  }
+
+  moved
+}
+
+// Where each facet's part of the sheet folds to. It's none if the facet only touches the edge, or
+// all but, and so has nothing to show.
+pub fn layers(pattern: Pattern) -> List<Polygon?> {
+  pattern.facets.map(facet => {
+    piece = plane.clip(facet, pattern.sheet)
+    if plane.area(piece) < 1e-5 { return none }
+    folded_with(pattern.creases, plane.center(piece), piece)
+  })
 }

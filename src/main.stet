@@ -14,6 +14,11 @@ claim before io.make_folders(_, _) { Design.pattern returned _ }
 claim before io.save(_, _, _) { Design.pattern returned _ }
 claim never uses files except [io.make_folders, io.save]
 
+// What's folded is the design on the command line.
+claim before Design.pattern(design) {
+  any cli.read<Command>(_, _, _, _, _) returned command { asks_for(command, design) }
+}
+
 // Designs twist fold tessellations, and shows how they look against a window.
 type Command =
   | fold(tiling: Tiling, FoldOptions)  // write a tiling's crease pattern and its backlit view
@@ -45,15 +50,39 @@ FoldOptions is cli.Cli {
   out as "-o --out FOLDER"
 }
 
+spec fn asks_for(command: Command, design: Design) -> Bool {
+  command is :fold(tiling, options)
+    and design.tiling == tiling
+    and identical(design.shrink, options.shrink)
+    and identical(design.turn, options.twist)
+    and design.repeats == options.repeats
+    and design.shape == (options.sheet else tiling.sheet)
+}
+
+fn creases_file(folder: Path) -> Path { "{folder}/creases.svg" }
+fn backlit_file(folder: Path) -> Path { "{folder}/backlit.svg" }
+
 fn fold(design: Design, folder: Path) {
+  // Each file holds its own picture of the design's pattern.
+  claim before io.save(path, picture, _) {
+    design.pattern() returns pattern
+      and ((path == creases_file(folder)
+          and picture == crease_view.draw(design.title(), pattern).bytes)
+        or (path == backlit_file(folder)
+          and picture == Backlit(pattern).draw(design.title()).bytes))
+  }
+
+  // A summary comes with the warning.
+  claim if succeeds { Console.print(caution) called }
+
   pattern = design.pattern()
   creases = crease_view.draw(design.title(), pattern)
   backlit = Backlit(pattern)
   view = backlit.draw(design.title())
 
   io.make_folders(folder)
-  io.save("{folder}/creases.svg", creases)
-  io.save("{folder}/backlit.svg", view)
+  io.save(creases_file(folder), creases)
+  io.save(backlit_file(folder), view)
 
   Console.print(design.title())
   Console.print("creases.svg: {crease_counts(pattern)}, on a sheet {sheet.width} mm wide")

@@ -1,5 +1,6 @@
 // These run the real main on a simulated machine.
 import server/scenarios { CommandResult, read_file, run_command }
+import ./samples { accepted_design }
 
 fn with_tool(scene: fn()) {
   scenarios.run(main, autostart: false, files: [("taken", "")], scene)
@@ -81,5 +82,33 @@ test "list has a line for each tiling" with scenarios {
       triangle                3.3.3.3.3.3  16° to 59° either way
       square                  4.4.4.4      0° to 59° either way
       """)
+  })
+}
+
+fn expect_saved(design: Design) {
+  pattern = design.pattern()
+  expect read_file("out/creases.svg") == crease_view.draw(design.title(), pattern)
+  expect read_file("out/backlit.svg") == Backlit(pattern).draw(design.title())
+}
+
+test "the saved pictures are those of the design that was asked for" (seed: u64) with scenarios {
+  design = accepted_design(seed)
+  name = design.tiling.title()
+  options = "-s {design.shrink} -t {design.turn} -r {design.repeats} --sheet {design.shape}"
+  with_tool(() => {
+    run = run_command("fold {name} {options} -o out")
+    expect run.exit_code == 0
+    expect run.stdout.starts_with(
+      "{name} ({design.tiling.polygons}), shrink {design.shrink}%, twist {design.turn}°\n"
+    )
+    expect_saved(design)
+  })
+}
+
+test "options that are left out have the defaults in README.md" with scenarios {
+  (tiling, shape) = each((Tiling.square, Shape.square), (Tiling.hexagon, Shape.hexagon))
+  with_tool(() => {
+    expect run_command("fold {tiling} -o out").exit_code == 0
+    expect_saved(Design { tiling, shrink: 40.0, turn: 30.0, repeats: 5, shape })
   })
 }

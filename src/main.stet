@@ -11,8 +11,10 @@ import ./twist { Shrink, Turn }
 
 // A design that's refused leaves the disk as it was.
 claim before io.make_folders(_, _) { Design.pattern returned _ }
+claim before io.lock(_, _, _) { Design.pattern returned _ }
+claim before io.remove(_, _) { Design.pattern returned _ }
 claim before io.save(_, _, _) { Design.pattern returned _ }
-claim never uses files except [io.make_folders, io.save]
+claim never uses files except [io.make_folders, io.lock, io.remove, io.save]
 
 // What's folded is the design on the command line.
 claim before Design.pattern(design) {
@@ -62,6 +64,16 @@ spec fn asks_for(command: Command, design: Design) -> Bool {
 fn creases_file(folder: Path) -> Path { "{folder}/creases.svg" }
 fn backlit_file(folder: Path) -> Path { "{folder}/backlit.svg" }
 
+// The old view goes first and the new one comes last, so that a run that stops partway can't leave
+// a view of one design beside the creases of another.
+fn save_pictures(folder: Path, creases: Str, view: Str) {
+  io.make_folders(folder)
+  _lock = io.lock("{folder}/")
+  io.remove(backlit_file(folder))
+  io.save(creases_file(folder), creases)
+  io.save(backlit_file(folder), view)
+}
+
 fn fold(design: Design, folder: Path) {
   // Each file holds its own picture of the design's pattern.
   claim before io.save(path, picture, _) {
@@ -72,6 +84,9 @@ fn fold(design: Design, folder: Path) {
           and picture == Backlit(pattern).draw(design.title()).bytes))
   }
 
+  // Nothing else in the folder is touched.
+  claim before io.remove(path, _) { path == backlit_file(folder) }
+
   // A summary comes with the warning.
   claim if succeeds { Console.print(caution) called }
 
@@ -80,9 +95,7 @@ fn fold(design: Design, folder: Path) {
   backlit = Backlit(pattern)
   view = backlit.draw(design.title())
 
-  io.make_folders(folder)
-  io.save(creases_file(folder), creases)
-  io.save(backlit_file(folder), view)
+  save_pictures(folder, creases, view)
 
   Console.print(design.title())
   Console.print("creases.svg: {crease_counts(pattern)}, on a sheet {sheet.width} mm wide")

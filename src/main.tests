@@ -1,5 +1,6 @@
 // These run the real main on a simulated machine.
-import server/scenarios { CommandResult, read_file, run_command }
+import server/scenarios { CommandResult, check_concurrent, power_loss, read_file, run_command }
+import ./pictures
 import ./samples { accepted_design }
 
 fn with_tool(scene: fn()) {
@@ -111,4 +112,33 @@ test "options that are left out have the defaults in README.md" with scenarios {
     expect run_command("fold {tiling} -o out").exit_code == 0
     expect_saved(Design { tiling, shrink: 40.0, turn: 30.0, repeats: 5, shape })
   })
+}
+
+fn saved_title(name: Str) -> Text? {
+  picture = try read_file("out/{name}.svg")
+  pictures.elements(picture).first_where(part => part.name == "title")?.text
+}
+
+test "a run that fails or is cut short leaves no view of another design" with scenarios {
+  with_tool(() => {
+    expect run_command("fold square -r 1 -t 20 -o out").exit_code == 0
+    var code = 0
+    simulate(() => {
+      code = run_command("fold square -r 1 -t 40 -o out").exit_code
+    })
+
+    power_loss()
+
+    expect saved_title("creases") is not none
+    expect saved_title("backlit") is none or saved_title("backlit") == saved_title("creases")
+    if code == 0 {
+      expect saved_title("backlit") == "square (4.4.4.4), shrink 40%, twist 40°"
+    }
+  })
+}
+
+test "two runs at once leave both pictures of the same design" with scenarios {
+  with_tool(
+    () => check_concurrent("fold square -r 1 -t 20 -o out", "fold square -r 1 -t 40 -o out")
+  )
 }

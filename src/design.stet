@@ -19,6 +19,22 @@ pub const least_gap = 0.01
 
 pub fn Design.pattern(self) -> Pattern {
   claim if succeeds { inspection.passes(result) }
+  claim (fails Refusal.creases_cross) == (Twist.of(@shrink, @turn) is none)
+
+  // Nobody is told that no directions work when some do.
+  claim if fails Refusal.no_directions and Twist.of(@shrink, @turn) is some(twist) {
+    every folds: List<Folds> {
+      not pleats.fold_flat(Repeat(@tiling), twist.pleat_angle, folds)
+    }
+  }
+
+  // What's laid out is the tiling and the twist that were asked for, on the sheet that was.
+  claim before Layout.pattern(layout, _, outline) {
+    identical(layout.repeat, Repeat(@tiling))
+      and Twist.of(@shrink, @turn) is some(twist)
+      and identical(layout.twist, twist)
+      and identical(outline, @shape.outline()[..])
+  }
 
   (layout, folds) = @plan()
   pattern = layout.pattern(folds, @shape.outline())

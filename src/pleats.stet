@@ -5,14 +5,44 @@
 import ./repeat { Repeat, Spot, lowest_corner, ring }
 import ./search { Crease, Junction, Puzzle }
 import ./tiling { Sides }
-import ./vertex { Angle, Angles, Direction, alternate_equally, half_turn }
+import ./vertex { Angle, Angles, Direction, alternate_equally, folds_flat, half_turn }
 
 // The directions of one corner's own creases.
 pub data Folds { side: Direction, end: Direction }
 
+// Whether these folds, repeated without end, pass the local tests at every corner.
+pub spec fn fold_flat(repeat: Repeat, pleat_angle: Angle, folds: [Folds]) -> Bool {
+  folds.size == repeat.corners.size
+    and every corner in 0..folds.size { corner_folds_flat(repeat, pleat_angle, folds, corner) }
+}
+
+// Counterclockwise, a corner has its tile's two sides, and then two sides of its hub.
+spec fn corner_folds_flat(repeat: Repeat, pleat_angle: Angle, folds: [Folds], index: Int) -> Bool {
+  corner = repeat.corners.get(index) else return false
+  own = folds.get(index) else return false
+  previous = folds.get(corner.previous) else return false
+  neighbor = folds.get(repeat.corner_around_vertex(index)) else return false
+  folds_flat(angles_at(corner.tile.sides, pleat_angle), [
+    own.side,
+    previous.side,
+    neighbor.end,
+    own.end,
+  ])
+}
+
 // Returns the folds of each of the repeat's corners, or none if no choice passes the local tests.
 pub fn choose(repeat: Repeat, pleat_angle: Angle) -> List<Folds>? {
-  answer = try puzzle(repeat, pleat_angle).solve()
+  claim if result is some(folds) { fold_flat(repeat, pleat_angle, folds) }
+  claim every folds: List<Folds> {
+    if fold_flat(repeat, pleat_angle, folds) { result is not none }
+  }
+
+  problem = puzzle(repeat, pleat_angle)
+  prove every folds: List<Folds> {
+    if fold_flat(repeat, pleat_angle, folds) { problem.is_solved_by(as_answer(folds)) }
+  }
+
+  answer = try problem.solve()
   List.filled_by(repeat.corners.size, corner => Folds {
     side: answer[side_crease(corner)],
     end: answer[end_crease(corner)],
@@ -32,9 +62,31 @@ fn angles_at(sides: Sides, pleat_angle: Angle) -> Angles {
 fn side_crease(corner: Size) -> Size { 2 * corner }
 fn end_crease(corner: Size) -> Size { 2 * corner + 1 }
 
+// The same directions, numbered as the search has them.
+spec fn as_answer(folds: [Folds]) -> [Direction] {
+  range_list(0, 2 * folds.size)
+    .map(i => if i % 2 == 0 { folds[i / 2].side } else { folds[i / 2].end })
+}
+
+spec fn is_junction_at(repeat: Repeat, pleat_angle: Angle, index: Int, junction: Junction) -> Bool {
+  corner = repeat.corners.get(index) else return false
+  junction.angles == angles_at(corner.tile.sides, pleat_angle)
+    and junction.creases[0] == 2 * index
+    and junction.creases[1] == 2 * corner.previous
+    and junction.creases[2] == 2 * repeat.corner_around_vertex(index) + 1
+    and junction.creases[3] == 2 * index + 1
+}
+
 fn puzzle(repeat: Repeat, pleat_angle: Angle) -> Puzzle {
+  claim result.creases.size == 2 * repeat.corners.size
+  claim result.junctions.size == repeat.corners.size
+  claim every i, junction in result.junctions { is_junction_at(repeat, pleat_angle, i, junction) }
+
   var junctions = List<Junction>(), creases = List<Crease>()
   for index, corner in repeat.corners {
+    invariant creases.size == 2 * index and junctions.size == index
+    invariant every i, junction in junctions { is_junction_at(repeat, pleat_angle, i, junction) }
+
     spot = Spot { corner: index }
     neighbor = repeat.around_vertex(spot).corner
     junctions.push(Junction {

@@ -67,10 +67,17 @@ pub fn Repeat.around_tile(self, spot: Spot) -> Spot {
 
 // The next tile's corner at the same vertex of the tiling, counterclockwise.
 pub fn Repeat.around_vertex(self, spot: Spot) -> Spot {
+  claim result.corner == @corner_around_vertex(spot.corner)
+
   @twin(Spot { ..spot, corner: @corners[spot.corner].previous })
 }
 
-// The same, but clockwise, which is the tile on the other side of this corner's side.
+// The index of that corner, or -1 if there's none.
+pub spec fn Repeat.corner_around_vertex(self, corner: Int) -> Int {
+  @twins.get(@corners.get(corner)?.previous else -1)?.corner else -1
+}
+
+// Like `around_vertex`, but clockwise, which is the tile on the other side of this corner's side.
 pub fn Repeat.across_side(self, spot: Spot) -> Spot { @around_tile(@twin(spot)) }
 
 // The corner of the neighboring tile whose side is this one's, run the other way.

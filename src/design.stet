@@ -18,7 +18,10 @@ pub type Refusal = creases_cross | creases_merge | no_directions
 pub const least_gap = 0.01
 
 pub fn Design.pattern(self) -> Pattern {
-  claim if succeeds { inspection.passes(result) }
+  claim if succeeds {
+    inspection.passes(result) and inspection.differ_by_two_everywhere(result)
+  }
+
   claim (fails Refusal.creases_cross) == (Twist.of(@shrink, @turn) is none)
 
   // Nobody is told that no directions work when some do.

@@ -1,6 +1,7 @@
 import ./crease_view
 import ./folding
 import ./model
+import ./pattern { Crease }
 import ./pictures { elements }
 import ./plane { Segment }
 import ./samples { accepted_design, any_design }
@@ -115,5 +116,28 @@ test "no two drawn creases cross, in any design that the program accepts" (seed:
   lines = any_design(seed).drawn_lines() catch Refusal(_) { return }
   for i, a in lines {
     expect not lines[..i].any(b => straddles(a, b) and straddles(b, a))
+  }
+}
+
+// This measures the picture with no help from src/inspection.stet.
+test "every drawn vertex passes both of the spec's tests" (seed: u64) {
+  design = accepted_design(seed)
+  creases = pictures.creases(elements(crease_view.draw("", design.pattern())))
+  ends = creases.flat_map(
+    crease => [
+      crease,
+      Crease { ..crease, line: Segment { from: crease.line.to, to: crease.line.from } },
+    ][..]
+  )
+
+  sheet = design.shape.outline()
+  inside = ends.filter(end => plane.depth(sheet, end.line.from) > 1e-4)
+  for _, rays in inside.group_by(end => plane.key(end.line.from)) {
+    expect rays.size == 4 and rays.count(ray => ray.direction == :mountain) is 1 | 3
+
+    // Coordinates have six places, so a short crease's heading is less exact.
+    rounding = rays.sum(ray => (1.5e-6 / ray.line.span().length()).to_degrees())
+    headings = rays.map(ray => plane.heading(ray.line.span())).sorted_by(heading => heading)
+    expect (headings[1] - headings[0] + headings[3] - headings[2] - 180.0).abs() < rounding
   }
 }

@@ -40,3 +40,16 @@ test "a pattern fails if any one crease is reversed" {
   crease.direction = crease.direction.opposite()
   expect not passes(pattern)
 }
+
+test "sums that differ by a thousandth of a degree fail, whichever is larger" {
+  var pattern = star([0, 30, 120, 270], "VMMM")
+  pattern.creases[2].line.to = plane.polar(200.0, 120.0 + each(0.0005, -0.0005))
+  expect not passes(pattern)
+}
+
+test "a vertex is measured however near the edge it is, unless it's on it" {
+  (x, is_measured) = each((89.99999, true), (90.0, false))
+  var pattern = star([0], "M")
+  pattern.creases[0].line.from.x = x
+  expect passes(pattern) == not is_measured
+}

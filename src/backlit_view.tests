@@ -128,3 +128,25 @@ test "the picture is the sheet folded on every crease, and fills the window" (se
   expect bounds.center().length() < 0.003
   expect (bounds.extent().max_abs_component() - 180.0).abs() < 0.003
 }
+
+test "the window is behind all of the paper" {
+  page = any_thickness()
+  sky = page.first_where(part => part.get("fill") == "url(#sky)") else panic("no window")
+  expect max(sky.number("x"), sky.number("y")) <= -90.0
+  expect min(sky.number("x") + sky.number("width"), sky.number("y") + sky.number("height")) >= 90.0
+}
+
+test "a full legend stays below the window, with each count just after its swatch" {
+  pattern = sample(:square, :square, shrink: 45.0, turn: -8.0)
+  legend = elements(Backlit(pattern).draw("")).filter(part => part.is_legend)
+  labels = legend.filter(part => part.name == "text")[1..]
+  expect labels.size == 12
+  for label in labels {
+    at = label.position()
+    expect at.x < 90.0 and at.y < -100.0
+
+    // One rectangle is the daylight behind the layers.
+    stack = legend.filter(part => part.name == "rect" and 5.0 < at.x - part.position().x < 8.0)
+    expect label.text == "{stack.size - 1}"
+  }
+}

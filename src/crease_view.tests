@@ -54,3 +54,16 @@ test "the sheet is drawn 180 mm wide, and a hexagon is measured from corner to c
   expect corners.map(corner => corner.x).min() == -90.0
   expect corners.map(corner => corner.x).max() == 90.0
 }
+
+test "lines can be printed, and are finer in a dense pattern" {
+  (scale, most) = each((90.0, 0.5), (5.0, 0.2))
+  page = elements(draw("", sample(:square, :square, scale: scale)))
+  for path in page.filter(part => part.name == "path" and not part.is_legend) {
+    expect 0.1 < path.number("stroke-width") < most
+
+    // Even a short valley has room for a dash and a gap.
+    if path.direction() == :valley {
+      expect pictures.numbers(path.get("stroke-dasharray")).sum(length => length) < 3.0
+    }
+  }
+}

@@ -142,3 +142,25 @@ test "two runs at once leave both pictures of the same design" with scenarios {
     () => check_concurrent("fold square -r 1 -t 20 -o out", "fold square -r 1 -t 40 -o out")
   )
 }
+
+test "a refusal gives the limit for the shrink that was asked for" with scenarios {
+  with_tool(() => {
+    expect run_command("fold square -s 95 -t 88 -o out").stderr
+      == "twistfold: at this shrink, creases cross once the twist reaches 87.13°. Try a twist of 0° to 86° either way.\n"
+  })
+}
+
+// With five repeats these pleats are 0.011 mm across, and a twist of 1° halves that.
+test "list assumes the default repeats" with scenarios {
+  with_tool(() => {
+    expect run_command("list -s 0.03").stdout.contains("4.4.4.4      0° either way\n")
+  })
+}
+
+// A hexagon of 180 by 156 mm, with hardly any pleats.
+test "the folded size is the width and then the height" with scenarios {
+  with_tool(() => {
+    expect run_command("fold square -s 0.1 -t 0 --sheet hexagon -o out").stdout
+      .contains("folds to 180 by 156 mm")
+  })
+}

@@ -38,3 +38,10 @@ test "the title and the warning can be read, below the picture" {
   expect left < start.x < left + width - 0.5 * line.number("font-size") * F64(words.size)
   expect 94.0 + line.number("font-size") < -start.y < top + height
 }
+
+test "the background is painted first, over the whole page" {
+  background = either_page()[2]
+  expect background.name == "rect"
+  expect ["x", "y", "width", "height"].map(key => background.number(key))
+    == numbers(background.get("viewBox"))
+}

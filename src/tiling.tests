@@ -17,3 +17,10 @@ test "tiles leave no gap and never overlap" (tiling: Tiling, x: u8, y: u8) {
   expect depths.any(depth => depth > -1e-9)
   expect depths.count(depth => depth > 1e-9) <= 1
 }
+
+test "a tiling that repeats every 60 degrees gets a hexagonal sheet, and the rest a square one" {
+  tiling = each(Tiling.all)
+  cell = tiling.cell()
+  is_sixfold = (cell.across.rotate(polar(1.0, 60.0)) - cell.up).length() < 1e-9
+  expect tiling.sheet == if is_sixfold { Shape.hexagon } else { Shape.square }
+}

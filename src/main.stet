@@ -16,6 +16,9 @@ claim before io.remove(_, _) { Design.pattern returned _ }
 claim before io.save(_, _, _) { Design.pattern returned _ }
 claim never uses files except [io.make_folders, io.lock, io.remove, io.save]
 
+// So the claims on `fold` cover every file that the program saves or removes.
+claim never uses files except [fold]
+
 // What's folded is the design on the command line.
 claim before Design.pattern(design) {
   any cli.read<Command>(_, _, _, _, _) returned command { asks_for(command, design) }
@@ -84,7 +87,7 @@ fn fold(design: Design, folder: Path) {
           and picture == Backlit(pattern).draw(design.title()).bytes))
   }
 
-  // Nothing else in the folder is touched.
+  // Only the old view is ever removed.
   claim before io.remove(path, _) { path == backlit_file(folder) }
 
   // A summary comes with the warning.

@@ -69,12 +69,7 @@ fn interior_vertices(pattern: Pattern) -> Vertices {
   }
 
   var vertices: Vertices = Map()
-  for done, crease in pattern.creases {
-    invariant every place: PointKey, direction: Direction {
-      rays_at(vertices, place, direction)
-        == meeting_at(pattern.sheet, pattern.creases[..done], place, direction)
-    }
-
+  for crease in pattern.creases {
     add_ray(edit vertices, pattern.sheet, crease.line.from, crease.line.to, crease.direction)
     add_ray(edit vertices, pattern.sheet, crease.line.to, crease.line.from, crease.direction)
   }

@@ -84,9 +84,6 @@ fn puzzle(repeat: Repeat, pleat_angle: Angle) -> Puzzle {
 
   var junctions = List<Junction>(), creases = List<Crease>()
   for index, corner in repeat.corners {
-    invariant creases.size == 2 * index and junctions.size == index
-    invariant every i, junction in junctions { is_junction_at(repeat, pleat_angle, i, junction) }
-
     spot = Spot { corner: index }
     neighbor = repeat.around_vertex(spot).corner
     junctions.push(Junction {

@@ -32,16 +32,26 @@ Time and memory grow with the square of the repeats. The busiest tiling takes un
 
 Proved:
 - The vertex test passes exactly when mountains and valleys differ by two, alternating angles have equal sums, and no narrow angle is jammed between wider ones.
-- The four angles that are worked out for a tile's corner have equal alternating sums, and add up to a full turn.
-- The search only gives up when no directions pass that test at all the vertices that it's given. Building those vertices from a tiling is only tested.
-- Nothing is written to disk unless the design was accepted.
+- The four angles that are worked out for a tile's corner have equal alternating sums, and add up to a full turn. That the drawn creases meet at those angles is only tested.
+- A design is only refused for having no mountains and valleys when no repeating choice of them passes that test at every corner. Building the part that repeats, and working out the pleats' angle, are only tested.
+- The design that's folded has the options that were read from the command line, and its tiling, twist and sheet are the ones that get laid out. Where that puts the creases, and their scale, is only tested.
+- Whatever is saved as creases.svg or backlit.svg is that picture of that design's pattern. Drawing the pictures is only tested.
+- Nothing on disk is touched unless the design was accepted. Then no file is saved or removed but the two pictures.
+- A `fold` that succeeds prints the warning about collisions.
 
 Checked on every run, with a proof that the check isn't skipped:
-- The search's answer passes the vertex test everywhere.
-- Every vertex inside the finished sheet passes the local tests again, measured from the creases' coordinates, to 0.0001°.
+- The search's answer passes the vertex test at every corner of the repeat.
+- Wherever creases end inside the finished sheet, mountains and valleys differ by exactly two. It's proved that this check counts every crease. Telling which ends are on the sheet's edge is only tested.
+- Those vertices have equal alternating sums, to 0.0001°, and no jammed angle. That measuring is only tested.
 
-Only tested:
-- A twist is refused for crossing just when some two creases do cross.
+Only tested, on random designs of up to three repeats, with the pictures read back:
+- A design is accepted or refused as a plain model says, and its creases are where the model puts them.
+- No two creases cross. On fixed samples, a twist is refused for crossing just when some two would.
+- The backlit view is the sheet reflected in every crease, with nothing torn, stretched or lost.
+- The count of layers misses no thickness but a speck's.
+
+Only tested, on fixed samples:
 - The search ends quickly for every tiling and angle.
-- Folding turns the paper over at every crease, and doesn't tear, stretch or lose any.
-- Layers are counted correctly, and the pictures have every crease and layer, and the warning about collisions.
+- Each layer darkens a spot. test/viewer.py also checks in Chromium, if it's installed, that a spot's shade depends only on its layers and matches the legend. No other viewer is tested.
+- The sheet prints 180 mm wide, the legends are right, the paper hangs level, and the warning can be read on both pictures.
+- A failing disk, a power cut or a second run never leaves one design's view beside another's creases.

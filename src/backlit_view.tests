@@ -1,3 +1,4 @@
+import tasks
 import ./design { caution }
 import ./model
 import ./pictures { Color, Element, elements }
@@ -149,4 +150,10 @@ test "a full legend stays below the window, with each count just after its swatc
     stack = legend.filter(part => part.name == "rect" and 5.0 < at.x - part.position().x < 8.0)
     expect label.text == "{stack.size - 1}"
   }
+}
+
+test "a stack of 1,600 layers is counted in a few megabytes" {
+  pattern = sample(:square, :square, scale: 9.0, shrink: 50.0, turn: 0.0)
+  limits = tasks.Limits { memory: 8 << 20 }
+  expect tasks.isolated(limits: limits, () => Backlit(pattern).counts) == [1600]
 }

@@ -157,3 +157,9 @@ test "a stack of 1,600 layers is counted in a few megabytes" {
   limits = tasks.Limits { memory: 8 << 20 }
   expect tasks.isolated(limits: limits, () => Backlit(pattern).counts) == [1600]
 }
+
+test "the memory for a view depends on its facets, however they pile up" (seed: u64) {
+  pattern = accepted_design(seed).pattern()
+  limits = tasks.Limits { memory: (256 << 10) + 4096 * pattern.facets.size }
+  expect tasks.isolated(limits: limits, () => Backlit(pattern).draw("")).contains(caution)
+}

@@ -1,5 +1,5 @@
 // Counts the layers of folded paper, along closely spaced level lines.
-import ./plane { Bounds, Polygon, Segment }
+import ./plane { Bounds, Point, Polygon, Segment }
 
 const line_count = 2000
 
@@ -12,13 +12,30 @@ const same_edge = 1e-6
 // A place where a line enters or leaves a layer.
 data Step { x: F64, change: Int }
 
+// A layer's sides, and the heights that it lies between.
+data Outline { sides: List<Segment>, bottom: F64, top: F64 }
+
+fn Outline.new(layer: [Point]) -> Outline {
+  bounds = Bounds.around(layer)
+  Outline { sides: plane.sides(layer), bottom: bounds.low.y, top: bounds.high.y }
+}
+
 // Returns each number of layers that some spot has, in rising order, and without 0. It can miss a
 // speck that lies between two lines.
 pub fn counts(layers: [Polygon], bounds: Bounds) -> List<Int> {
-  var found = Set<Int>()
-  for steps in scan(layers, bounds) {
+  spacing = bounds.extent().y / F64(line_count)
+  var above = layers.map(layer => Outline(layer))
+  above.sort_by(outline => -outline.bottom)
+
+  // Every layer of a stack can meet every line, so only one line's steps are held at a time.
+  var met = List<Outline>(), found = Set<Int>()
+  for line in 0..line_count {
+    y = bounds.low.y + (F64(line) + first_line) * spacing
+    met.append(above.split_off(above.partition_point(outline => outline.bottom > y)))
+    met.retain(outline => outline.top > y)
+
     var count = 0, last_x = bounds.low.x
-    for step in steps.sorted_by(step => step.x) {
+    for step in steps_along(met, y) {
       if count > 0 and step.x - last_x > same_edge { found.add(count) }
       count += step.change
       last_x = step.x
@@ -28,32 +45,31 @@ pub fn counts(layers: [Polygon], bounds: Bounds) -> List<Int> {
   found.keys().sorted()
 }
 
-// Returns the steps along each line.
-fn scan(layers: [Polygon], bounds: Bounds) -> List<List<Step>> {
-  spacing = bounds.extent().y / F64(line_count)
-  levels = List.filled_by(line_count, line => bounds.low.y + (F64(line) + first_line) * spacing)
-  var lines = List.filled(line_count, List<Step>())
+// The steps along a level line that meets all of these layers, from left to right.
+fn steps_along(layers: [Outline], y: F64) -> List<Step> {
+  var steps = List<Step>()
   for layer in layers {
-    sides = plane.sides(layer)
-    bottom = Bounds.around(layer).low.y
-    for line in levels.partition_point(y => y < bottom)..line_count {
-      (left, right) = chord(sides, levels[line]) else break
-      lines[line].push(Step { x: left, change: 1 })
-      lines[line].push(Step { x: right, change: -1 })
-    }
+    (left, right) = layer.chord(y)
+    steps.push(Step { x: left, change: 1 })
+    steps.push(Step { x: right, change: -1 })
   }
 
-  lines
+  steps.sort_by(step => step.x)
+  steps
 }
 
-// Where a level line enters and leaves the convex polygon that has these sides.
-fn chord(sides: [Segment], y: F64) -> (F64, F64)? {
-  var crossings = List<F64>()
-  for side in sides {
+// Where a level line enters and leaves the layer.
+fn Outline.chord(self, y: F64) -> (F64, F64) {
+  require @bottom <= y < @top
+
+  var left = F64.infinity(), right = -F64.infinity()
+  for side in @sides {
     if (side.from.y <= y) != (side.to.y <= y) {
-      crossings.push(side.crossing(side.from.y - y, side.to.y - y).x)
+      x = side.crossing(side.from.y - y, side.to.y - y).x
+      left = min(left, x)
+      right = max(right, x)
     }
   }
 
-  (try crossings.min(), try crossings.max())
+  (left, right)
 }

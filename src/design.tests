@@ -141,3 +141,12 @@ test "every drawn vertex passes both of the spec's tests" (seed: u64) {
     expect (headings[1] - headings[0] + headings[3] - headings[2] - 180.0).abs() < rounding
   }
 }
+
+test "with no twist, the square grid's pleats fold back and forth" {
+  pattern = Design { ..usual, tiling: :square, shrink: 10.0, turn: 0.0, repeats: 2 }.pattern()
+
+  // A level line through the middle meets two pleats of 9 mm, between tiles of 81 mm.
+  met = pattern.creases.filter(crease => crease.line.from.y * crease.line.to.y < 0.0)
+  [a, b, c, d] = met.sorted_by(crease => crease.line.from.x) else panic("not two pleats")
+  expect a.direction != b.direction and c.direction != d.direction
+}

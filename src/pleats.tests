@@ -2,15 +2,32 @@ import ./model { widest_pleat }
 import ./tiling { Tiling }
 import ./vertex { degree }
 
-// The tests only compare angles, and every polygon's is a multiple of 15 degrees. So these are all
+// The tests only compare angles, and every polygon's is a multiple of 15 degrees. So these give all
 // the searches that the program can ever make.
+fn telling_angles() -> List<Angle> {
+  var angles = List<Angle>()
+  for degrees in 15..180 by 15 {
+    for angle in (degrees * degree - 1)..=(degrees * degree + 1) { angles.push(angle) }
+  }
+
+  angles
+}
+
 test "every tiling folds up to its widest pleat, ties included, and no further" {
   tiling = each(Tiling.all)
   repeat = Repeat(tiling)
-  for degrees in 15..180 by 15 {
-    for angle in (degrees * degree - 1)..=(degrees * degree + 1) {
-      is_sharp_enough = min(angle, half_turn - angle) <= widest_pleat(tiling) * degree
-      expect (choose(repeat, angle) is not none) == is_sharp_enough
+  for angle in telling_angles() {
+    is_sharp_enough = min(angle, half_turn - angle) <= widest_pleat(tiling) * degree
+    expect (choose(repeat, angle) is not none) == is_sharp_enough
+  }
+}
+
+test "in every pleat, each mountain has a valley opposite it" {
+  repeat = Repeat(each(Tiling.all))
+  for folds in telling_angles().filter_map(angle => choose(repeat, angle)) {
+    for corner, near in folds {
+      far = folds[repeat.twin(Spot { corner }).corner]
+      expect near.side != far.side and near.end != far.end
     }
   }
 }

@@ -18,7 +18,7 @@
 - The sheet is 180 mm wide, to print on A4 or Letter. A hexagon is measured from corner to corner.
 - A design is refused if a pleat would be under 0.01 mm across, since its creases would as good as touch. That's the only limit on repeats.
 - Mountains and valleys repeat after every two repeats of the tiling. A design that can't repeat is refused, even on a sheet so small that it leaves out the part that won't fold.
-- Where there's a choice, a tile's sides all fold the same way, starting with mountains on the largest tiles. The same options always give the same pattern.
+- Every pleat folds back and forth, with a valley opposite each of its mountains. Where that leaves a choice, a side folds as most of its tile's have so far, starting with mountains on the largest tiles. The same options always give the same pattern.
 - A twist of 0 is allowed where it folds, and gives plain box pleats.
 - `list` and refusals suggest whole degrees, though `fold` takes fractions. `list` assumes the default repeats.
 - The backlit view is turned level and enlarged to fill its window. Level is a best fit of all the facets, so a mixed tiling with few repeats can hang some degrees off.

@@ -42,7 +42,8 @@ pub fn choose(repeat: Repeat, pleat_angle: Angle) -> List<Folds>? {
     if fold_flat(repeat, pleat_angle, folds) { problem.is_solved_by(as_answer(folds)) }
   }
 
-  answer = try problem.solve()
+  // Only the local tests may refuse a design, so zigzags are used just where they're possible.
+  answer = try (with_zigzags(problem, repeat).solve() else problem.solve())
   List.filled_by(repeat.corners.size, corner => Folds {
     side: answer[side_crease(corner)],
     end: answer[end_crease(corner)],
@@ -79,6 +80,7 @@ spec fn is_junction_at(repeat: Repeat, pleat_angle: Angle, index: Int, junction:
 
 fn puzzle(repeat: Repeat, pleat_angle: Angle) -> Puzzle {
   claim result.creases.size == 2 * repeat.corners.size
+  claim every crease in result.creases { crease.opposite is none }
   claim result.junctions.size == repeat.corners.size
   claim every i, junction in result.junctions { is_junction_at(repeat, pleat_angle, i, junction) }
 
@@ -106,4 +108,19 @@ fn puzzle(repeat: Repeat, pleat_angle: Angle) -> Puzzle {
   }
 
   Puzzle { junctions, creases }
+}
+
+// The same puzzle, with a valley opposite each of a pleat's mountains. A narrow pleat with both
+// sides folded the same way would roll one of its neighbors through the other.
+fn with_zigzags(problem: Puzzle, repeat: Repeat) -> Puzzle {
+  claim result.junctions == problem.junctions and result.creases.size == problem.creases.size
+
+  var creases = problem.creases
+  for corner in 0..repeat.corners.size {
+    twin = repeat.twin(Spot { corner }).corner
+    creases[side_crease(corner)].opposite = side_crease(twin)
+    creases[end_crease(corner)].opposite = end_crease(twin)
+  }
+
+  Puzzle { ..problem, creases }
 }

@@ -6,7 +6,8 @@ pub data Junction { angles: Angles, creases: [Size; 4] }
 
 // `ends` holds the indexes of the crease's junctions. Creases with the same `polygon` are given the
 // same direction where there's a choice, since a twist like that is the easiest to collapse.
-pub data Crease { ends: [Size; 2], polygon: Size }
+// `opposite` is a crease that has to fold the other way from this one.
+pub data Crease { ends: [Size; 2], polygon: Size, opposite: Size? = none }
 
 pub data Puzzle { junctions: List<Junction>, creases: List<Crease> }
 
@@ -23,7 +24,11 @@ spec fn Junction.folds_with(self, answer: [Direction]) -> Bool {
 }
 
 pub spec fn Puzzle.is_solved_by(self, answer: [Direction]) -> Bool {
-  answer.size == @creases.size and every junction in @junctions { junction.folds_with(answer) }
+  answer.size == @creases.size
+    and (every junction in @junctions { junction.folds_with(answer) })
+    and every i, crease in @creases {
+      if crease.opposite is some(other) { other < answer.size and answer[other] != answer[i] }
+    }
 }
 
 spec fn leads_to(choices: [Direction?], answer: [Direction]) -> Bool {
@@ -93,8 +98,12 @@ fn Puzzle.checked(self, choices: [Direction?]) -> List<Direction>? {
 fn Puzzle.accepts(self, answer: [Direction]) -> Bool {
   claim result == @is_solved_by(answer)
 
-  answer.size == @creases.size
-    and @junctions.all(junction => folds_flat(junction.angles, junction.directions(answer)))
+  if answer.size != @creases.size { return false }
+  for i, crease in @creases {
+    if crease.opposite is some(other) and answer[other] == answer[i] { return false }
+  }
+
+  @junctions.all(junction => folds_flat(junction.angles, junction.directions(answer)))
 }
 
 fn Junction.directions(self, answer: [Direction]) -> Directions {
@@ -124,6 +133,11 @@ fn Puzzle.decide(self, edit choices: Choices, crease: Size, direction: Direction
 
   if choices[crease] is some(chosen) { return chosen == direction }
   choices[crease] = direction
+
+  if @creases[crease].opposite is some(other)
+      and not @decide(edit choices, other, direction.opposite()) {
+    return false
+  }
 
   [first, second] = @creases[crease].ends
   @settle(edit choices, first) and @settle(edit choices, second)

@@ -1,8 +1,8 @@
 import ./design { caution }
 import ./inspection
 import ./pattern { Crease }
-import ./pictures { elements }
-import ./plane
+import ./pictures { Element, elements }
+import ./plane { Point, Segment }
 import ./samples { sample }
 import ./sheet { Shape }
 import ./tiling { Tiling }
@@ -66,4 +66,30 @@ test "lines can be printed, and are finer in a dense pattern" {
       expect pictures.numbers(path.get("stroke-dasharray")).sum(length => length) < 3.0
     }
   }
+}
+
+fn covers(line: Segment, width: F64, point: Point) -> Bool {
+  0.0 <= (point - line.from).dot(line.span()) <= line.span().length_squared()
+    and line.offset(point).abs() < width / 2.0
+}
+
+// How many creases have their middles painted over by a solid line. A dashed one hides nothing,
+// since what's under it shows in its gaps.
+fn hidden_creases(page: [Element]) -> Int {
+  var painted = List<Segment>(), hidden = 0
+  for path in page.filter(part => part.name == "path" and not part.is_legend) {
+    (drawn, width) = (path.lines(), path.number("stroke-width"))
+    if path.get("stroke-dasharray") == "none" {
+      hidden += painted.count(under => drawn.any(line => covers(line, width, under.middle())))
+    }
+
+    painted.extend(drawn)
+  }
+
+  hidden
+}
+
+// `list` suggests this twist, whose pleats are 0.07 mm across.
+test "the valleys of the sharpest suggested twist can be seen" {
+  expect hidden_creases(elements(draw("", sample(:square, :square, scale: 36.0, turn: 53.0)))) == 0
 }

@@ -3,7 +3,7 @@ import ./inspection
 import ./pattern { Crease }
 import ./pictures { Element, elements }
 import ./plane { Point, Segment }
-import ./samples { sample }
+import ./samples { accepted_design, sample }
 import ./sheet { Shape }
 import ./tiling { Tiling }
 
@@ -92,4 +92,19 @@ fn hidden_creases(page: [Element]) -> Int {
 // `list` suggests this twist, whose pleats are 0.07 mm across.
 test "the valleys of the sharpest suggested twist can be seen" {
   expect hidden_creases(elements(draw("", sample(:square, :square, scale: 36.0, turn: 53.0)))) == 0
+}
+
+test "no crease is hidden, and a facet that's wide enough to print keeps some bare paper" (
+  seed: u64,
+) {
+  pattern = accepted_design(seed).pattern()
+  page = elements(draw("", pattern))
+  expect hidden_creases(page) == 0
+
+  for path in page.filter(part => part.name == "path" and not part.is_legend) {
+    for facet in pattern.facets {
+      room = 2.0 * plane.depth(facet, plane.center(facet))
+      expect room < 0.11 or path.number("stroke-width") < room
+    }
+  }
 }

@@ -17,6 +17,7 @@
 ## Other rules
 - The sheet is 180 mm wide, to print on A4 or Letter. A hexagon is measured from corner to corner.
 - A design is refused if a pleat would be under 0.01 mm across, since its creases would as good as touch. That's the only limit on repeats.
+- Lines get finer to leave bare paper in a narrow pleat, down to 0.1 mm. Where they still overlap, a valley's dashes lie on top of the mountain. A dense pattern's lines can be finer still.
 - Mountains and valleys repeat after every two repeats of the tiling. A design that can't repeat is refused, even on a sheet so small that it leaves out the part that won't fold.
 - Every pleat folds back and forth, with a valley opposite each of its mountains. Where that leaves a choice, a side folds as most of its tile's have so far, starting with mountains on the largest tiles. The same options always give the same pattern.
 - A twist of 0 is allowed where it folds, and gives plain box pleats.

@@ -7,13 +7,17 @@ import ./vertex { Direction }
 // Enough for another origami program to measure the angles between the shortest creases.
 const places = 6
 
+// The usual width of a line, and the finest that's sure to print, in millimeters.
 const full_width = 0.35
+const fine_width = 0.1
 
 pub fn draw(title: Str, pattern: Pattern) -> Text {
   outline = svg.points(pattern.sheet, places)
+
+  // The dashed lines go on top, so that both kinds show where they overlap.
   picture: Html = """
-    {creases(pattern, :valley)}
     {creases(pattern, :mountain)}
+    {creases(pattern, :valley)}
     <polygon class="sheet" fill="none" stroke="#222" stroke-width="{full_width}" points="{outline}"/>
     """
   legend: Html = """
@@ -34,8 +38,12 @@ fn creases(pattern: Pattern, direction: Direction) -> Html {
   lines(direction, line_width(pattern), path)
 }
 
-// A dense pattern gets finer lines.
-fn line_width(pattern: Pattern) -> F64 { min(full_width, 10.0 / F64(pattern.facets.size).sqrt()) }
+// Lines are finer in a dense pattern, and where they would otherwise fill a pleat.
+fn line_width(pattern: Pattern) -> F64 {
+  for_density = 10.0 / F64(pattern.facets.size).sqrt()
+  for_pleats = (pattern.narrowest_pleat * 2.0 / 3.0).clamp(fine_width, full_width)
+  min(for_density, for_pleats)
+}
 
 // Valleys are dashed, so that a print in black and white still works.
 fn lines(direction: Direction, width: F64, path: Str) -> Html {

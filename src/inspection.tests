@@ -10,7 +10,7 @@ fn star(headings: [Int], letters: Str) -> Pattern {
     direction: if letters[i] == 'M' { :mountain } else { :valley },
   })
 
-  Pattern { sheet: Shape.square.outline(), creases, facets: [] }
+  Pattern { ..samples.single_twist(), creases, facets: [] }
 }
 
 test "a vertex that folds flat passes" { expect passes(star([0, 30, 120, 270], "VMMM")) }

@@ -9,7 +9,12 @@ pub data Crease { line: Segment, direction: Direction }
 
 // The creases stop at the sheet's edge. The facets are whole, so those at the edge overhang it.
 // Wherever creases or facets share a vertex, they have exactly the same coordinates for it.
-pub data Pattern { sheet: Polygon, creases: List<Crease>, facets: List<Polygon> }
+pub data Pattern {
+  sheet: Polygon,
+  creases: List<Crease>,
+  facets: List<Polygon>,
+  narrowest_pleat: F64,
+}
 
 // `scale` is the length of a tile's side before it shrinks.
 pub data Layout { repeat: Repeat, twist: Twist, scale: F64 }
@@ -18,7 +23,7 @@ pub data Layout { repeat: Repeat, twist: Twist, scale: F64 }
 pub const edge_tolerance = 1e-9
 
 pub fn Layout.pattern(self, folds: [Folds], sheet: [Point]) -> Pattern {
-  var pattern = Pattern { sheet, creases: [], facets: [] }
+  var pattern = Pattern { sheet, creases: [], facets: [], narrowest_pleat: @narrowest_pleat() }
   (columns, rows) = @reach(sheet)
   for row in -rows..=rows {
     for column in -columns..=columns {

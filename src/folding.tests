@@ -24,12 +24,18 @@ test "nothing is stretched or lost" {
   expect_nothing_stretched_or_lost(sample(each(Tiling.all), each(Shape.all)))
 }
 
-fn expect_nothing_torn(pattern: Pattern) {
+// From where each corner of each piece is on the sheet, to where it's folded.
+fn corner_moves(pattern: Pattern) -> List<Segment> {
   var moves = List<Segment>()
   for piece in fold(pattern) {
     for i, from in piece.flat { moves.push(Segment { from, to: piece.folded[i] }) }
   }
 
+  moves
+}
+
+fn expect_nothing_torn(pattern: Pattern) {
+  moves = corner_moves(pattern)
   expect moves.all(
     a => moves.all(b => (a.from - b.from).length() > 1e-9 or (a.to - b.to).length() < 1e-6)
   )
@@ -95,4 +101,35 @@ test "every tiling's rows hang level at the usual number of repeats" {
 
   row = centers[1] - centers[0]
   expect row.cross(step).atan2(row.dot(step)).to_degrees().abs() < 0.5
+}
+
+// For each two corners that are one repeat apart, how far the second folds from the ray that leaves
+// the first in the same direction as on the sheet.
+fn row_errors(design: Design) -> List<F64> {
+  cell = design.tiling.cell()
+  scale = 180.0 / F64(design.repeats) / max(cell.across.length(), cell.up.length())
+  moves = corner_moves(design.pattern())
+  var errors = List<F64>()
+  for step in [cell.across * scale, cell.up * scale] {
+    for first in moves {
+      second =
+        moves.first_where(move => (move.from - first.from - step).length() < 1e-9) else continue
+      row = second.to - first.to
+      errors.push((row - step * (row.length() / step.length())).length())
+    }
+  }
+
+  errors
+}
+
+test "a mixed tiling that folds up small hangs level" {
+  errors = row_errors(Design {
+    tiling: :truncated_square,
+    shrink: 50.0,
+    turn: 1.0,
+    repeats: 2,
+    shape: :square,
+  })
+
+  expect not errors.is_empty() and errors.all(error => error < 1e-6)
 }

@@ -84,7 +84,6 @@ test "a grid that folds into a single stack hangs level too" {
   expect is_near(extent.x, scale / 2.0) and is_near(extent.y, scale / 2.0)
 }
 
-// Hubs that aren't regular pull the fit a little, so this allows less than an eye would notice.
 test "every tiling's rows hang level at the usual number of repeats" {
   tiling = each(Tiling.all)
   turn = each(30.0, -45.0)
@@ -100,7 +99,7 @@ test "every tiling's rows hang level at the usual number of repeats" {
   })
 
   row = centers[1] - centers[0]
-  expect row.cross(step).atan2(row.dot(step)).to_degrees().abs() < 0.5
+  expect row.cross(step).atan2(row.dot(step)).to_degrees().abs() < 1e-6
 }
 
 // For each two corners that are one repeat apart, how far the second folds from the ray that leaves
@@ -132,4 +131,8 @@ test "a mixed tiling that folds up small hangs level" {
   })
 
   expect not errors.is_empty() and errors.all(error => error < 1e-6)
+}
+
+test "the rows of any design hang exactly as they lie on the sheet" (seed: u64) {
+  expect row_errors(accepted_design(seed)).all(error => error < 1e-6)
 }

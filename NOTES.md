@@ -22,7 +22,7 @@
 - Every pleat folds back and forth, with a valley opposite each of its mountains. Where that leaves a choice, a side folds as most of its tile's have so far, starting with mountains on the largest tiles. The same options always give the same pattern.
 - A twist of 0 is allowed where it folds, and gives plain box pleats.
 - `list` and refusals suggest whole degrees, though `fold` takes fractions. `list` assumes the default repeats.
-- The backlit view is turned level and enlarged to fill its window. Level is a best fit of all the facets, so a mixed tiling with few repeats can hang some degrees off.
+- The backlit view is enlarged to fill its window, and turned so that its rows of repeats run as they do on the sheet. The folded size is measured that way up.
 - Thick designs are shown in thinner paper, so compare shades with a picture's own legend, which has up to twelve swatches. Past about 100 layers, all shades look alike.
 - The legend and the printed thickness come from counting layers along 2,000 lines, so they can miss a speck. The shading misses nothing.
 - A save that fails or is cut short can leave creases.svg with no backlit.svg, but never beside the view of another design. Runs that save to the same folder take turns.

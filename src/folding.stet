@@ -33,7 +33,7 @@ fn mirror(step: Point, axis: Point) -> Point {
 // Folds the sheet, and turns the result to hang as straight as the flat sheet did.
 pub fn fold(pattern: Pattern) -> List<Piece> {
   motions = reflections(pattern.facets)
-  upright = straightening(pattern.facets, motions)
+  upright = straightening(pattern.middle_factor)
   List.filled_by(motions.size, facet => {
     flat = plane.clip(pattern.facets[facet], pattern.sheet)
     Piece { flat, folded: flat.map(corner => motions[facet].apply(corner).rotate(upright)) }
@@ -66,18 +66,10 @@ fn reflections(facets: [Polygon]) -> List<Motion> {
   found.map(motion => motion else panic("a sheet is all in one piece"))
 }
 
-// The rotation that best lines the folded facets' centers up with the flat ones, by least squares.
-// Their corners would bias it, since each facet also turns about its own center.
-fn straightening(facets: [Polygon], motions: [Motion]) -> Point {
-  var fit = origin, unfolded_fit = 0.0
-  for facet, corners in facets {
-    flat = plane.center(corners)
-    folded = motions[facet].apply(flat)
-    fit += vec2(folded.dot(flat), folded.cross(flat))
-    unfolded_fit += flat.length_squared()
-  }
-
-  // At half size and with no twist, every center folds to one spot, and the fit is only rounding.
-  if fit.length() <= 1e-9 * unfolded_fit { return unmoved.x_axis }
-  plane.polar(1.0, plane.heading(fit))
+// The rotation that brings the folded rows back in line with the flat ones. Of the step from a
+// facet to its copy in another repeat, the `middle` part runs over facets that fold as the middle
+// one does. The rest runs over pleats, which are mirrored in those facets' sides.
+fn straightening(middle: Point) -> Point {
+  folded_step = middle + mirror(unmoved.x_axis - middle, middle.perpendicular())
+  plane.polar(1.0, -plane.heading(folded_step))
 }

@@ -14,6 +14,8 @@ pub data Pattern {
   creases: List<Crease>,
   facets: List<Polygon>,
   narrowest_pleat: F64,
+  // How the facet at the origin is scaled and turned, as a complex factor.
+  middle_factor: Point,
 }
 
 // `scale` is the length of a tile's side before it shrinks.
@@ -23,7 +25,14 @@ pub data Layout { repeat: Repeat, twist: Twist, scale: F64 }
 pub const edge_tolerance = 1e-9
 
 pub fn Layout.pattern(self, folds: [Folds], sheet: [Point]) -> Pattern {
-  var pattern = Pattern { sheet, creases: [], facets: [], narrowest_pleat: @narrowest_pleat() }
+  var pattern = Pattern {
+    sheet,
+    creases: [],
+    facets: [],
+    narrowest_pleat: @narrowest_pleat(),
+    middle_factor: @middle_factor(),
+  }
+
   (columns, rows) = @reach(sheet)
   for row in -rows..=rows {
     for column in -columns..=columns {
@@ -50,6 +59,13 @@ pub fn Layout.narrowest_pleat(self) -> F64 {
   }
 
   shortest * (F64(@twist.pleat_angle) / F64(degree)).to_radians().sin()
+}
+
+// The origin is in a tile or a hub. A hub has the shape of the centers of the tiles around it, and
+// takes up what they lose.
+fn Layout.middle_factor(self) -> Point {
+  is_tile = @repeat.cell.tiles.any(tile => tile.center == plane.origin)
+  if is_tile { @twist.side } else { plane.polar(1.0, 0.0) - @twist.side }
 }
 
 // How many columns and rows of repeats it takes to cover the sheet, on each side of the origin.

@@ -163,3 +163,19 @@ test "the memory for a view depends on its facets, however they pile up" (seed: 
   limits = tasks.Limits { memory: (256 << 10) + 4096 * pattern.facets.size }
   expect tasks.isolated(limits: limits, () => Backlit(pattern).draw("")).contains(caution)
 }
+
+// A digit is up to 0.64 of the font's size in width.
+fn expect_counts_in_the_clear(page: [Element]) {
+  legend = page.filter(part => part.is_legend)
+  for label in legend.filter(part => part.name == "text")[1..] {
+    start = label.position().x
+    end = start + 0.64 * label.number("font-size") * F64(label.text.size)
+    expect end < 98.0
+    expect not legend.any(part => part.name == "rect" and start <= part.position().x < end)
+  }
+}
+
+test "a count of five digits isn't covered by the next swatch" {
+  thick = Backlit { ..Backlit(single_twist()), counts: [10_388, 10_400] }
+  expect_counts_in_the_clear(elements(thick.draw("")))
+}

@@ -179,3 +179,9 @@ test "a count of five digits isn't covered by the next swatch" {
   thick = Backlit { ..Backlit(single_twist()), counts: [10_388, 10_400] }
   expect_counts_in_the_clear(elements(thick.draw("")))
 }
+
+test "every count can be read, however long the counts are and however many" {
+  thick = each(10, 100, 1000, 10_000)
+  counts = List.filled_by(each(0, 5, 9), i => 1 + i) + List.filled_by(4, i => thick + i)
+  expect_counts_in_the_clear(elements(Backlit { ..Backlit(single_twist()), counts }.draw("")))
+}

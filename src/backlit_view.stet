@@ -65,11 +65,17 @@ fn paper(opacity: F64, shapes: [Html]) -> Html {
   "<g class=\"paper\" fill=\"{tint}\" fill-opacity=\"{opacity.to_fixed(3)}\">{shapes}</g>"
 }
 
+const swatches_width = 168
+
 // A swatch is a real stack of layers, so that it matches the picture in any viewer.
 fn legend(opacity: F64, counts: [Int]) -> Html {
+  // Each swatch takes 8 mm, and 2 mm for each digit. Twelve fit, unless the counts are very long.
+  thickest = counts.last() else panic("folded paper has a layer")
+  pitch = 8 + 2 * max(3, "{thickest}".size)
+
   var swatches = List<Html>()
-  for i, count in spread(counts) {
-    x = 12 + 14 * i
+  for i, count in spread(counts, swatches_width / pitch) {
+    x = 12 + pitch * i
     layer: Html = "<rect x=\"{x}\" y=\"-3.6\" width=\"5\" height=\"5\"/>"
     stack = paper(opacity, List.filled(count, layer))
     swatches.push("\n<g fill=\"{daylight}\">{layer}</g>\n{stack}<text x=\"{x + 6}\">{count}</text>")
@@ -78,10 +84,8 @@ fn legend(opacity: F64, counts: [Int]) -> Html {
   "<text>layers</text>{swatches}"
 }
 
-const max_swatches = 12
-
-// Picks as many counts as fit on the legend's line, from the first to the last.
-fn spread(counts: [Int]) -> List<Int> {
-  if counts.size <= max_swatches { return counts }
-  List.filled_by(max_swatches, i => counts[i * (counts.size - 1) / (max_swatches - 1)])
+// Picks no more than `most` of the counts, from the first to the last.
+fn spread(counts: [Int], most: Int) -> List<Int> {
+  if counts.size <= most { return counts }
+  List.filled_by(most, i => counts[i * (counts.size - 1) / (most - 1)])
 }

@@ -26,7 +26,7 @@ test "the folded paper fills the page, above a swatch for each count" {
 }
 
 test "a long legend keeps the thinnest and the thickest" {
-  expect spread(List.filled_by(23, i => i + 1)) == [1, 3, 5, 7, 9, 11, 13, 15, 17, 19, 21, 23]
+  expect spread(List.filled_by(23, i => i + 1), 12) == [1, 3, 5, 7, 9, 11, 13, 15, 17, 19, 21, 23]
 }
 
 // A grid of equal squares folds into one stack, of 4 layers for a scale of 180 and 576 for 15.

@@ -1,4 +1,5 @@
 // These run the real main on a simulated machine.
+import file_details
 import server/scenarios { CommandResult, check_concurrent, power_loss, read_file, run_command }
 import ./pictures
 import ./samples { accepted_design }
@@ -162,5 +163,21 @@ test "the folded size is the width and then the height" with scenarios {
   with_tool(() => {
     expect run_command("fold square -s 0.1 -t 0 --sheet hexagon -o out").stdout
       .contains("folds to 180 by 156 mm")
+  })
+}
+
+test "a link in place of a picture never leads a save to another file" with scenarios {
+  (name, exit_code) = each(("creases", 3), ("backlit", 0))
+  with_tool(() => {
+    expect run_command("fold hexagon -r 1 -o out/best").exit_code == 0
+    if name == "creases" {
+      file_details.make_symlink("best/creases.svg", "out/creases.svg")
+    } else {
+      file_details.make_symlink("best/backlit.svg", "out/backlit.svg")
+    }
+
+    run = run_command("fold square -r 1 -o out")
+    expect saved_title("best/{name}") == "hexagon (6.6.6), shrink 40%, twist 30°"
+    expect run.exit_code == exit_code
   })
 }

@@ -26,3 +26,4 @@
 - Thick designs are shown in thinner paper, so compare shades with a picture's own legend, which has up to twelve swatches. Past about 100 layers, all shades look alike.
 - The legend and the printed thickness come from counting layers along 2,000 lines, so they can miss a speck. The shading misses nothing.
 - A save that fails or is cut short can leave creases.svg with no backlit.svg, but never beside the view of another design. Runs that save to the same folder take turns.
+- A link is never followed to save a picture. If creases.svg is a link, the save fails, and if backlit.svg is one, it's replaced.

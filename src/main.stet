@@ -64,8 +64,13 @@ spec fn asks_for(command: Command, design: Design) -> Bool {
     and design.shape == (options.sheet else tiling.sheet)
 }
 
-fn creases_file(folder: Path) -> Path { "{folder}/creases.svg" }
-fn backlit_file(folder: Path) -> Path { "{folder}/backlit.svg" }
+// A save to such a path is denied if it's a link, which could lead to a file that's worth keeping.
+fn file_in(folder: Path, name: Str) -> Path {
+  folder.inside(name) else panic("the command line has no empty paths")
+}
+
+fn creases_file(folder: Path) -> Path { file_in(folder, "creases.svg") }
+fn backlit_file(folder: Path) -> Path { file_in(folder, "backlit.svg") }
 
 // The old view goes first and the new one comes last, so that a run that stops partway can't leave
 // a view of one design beside the creases of another.

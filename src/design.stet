@@ -31,6 +31,17 @@ pub fn Design.pattern(self) -> Pattern {
     }
   }
 
+  // Only a pleat that's too narrow makes creases merge.
+  claim if Twist.of(@shrink, @turn) is some(twist) {
+    (fails Refusal.creases_merge)
+      == (Layout { repeat: Repeat(@tiling), twist, scale: @scale() }.narrowest_pleat() < 0.01)
+  }
+
+  // The directions that are laid out pass the local tests at every corner.
+  claim before Layout.pattern(layout, folds, _) {
+    pleats.fold_flat(layout.repeat, layout.twist.pleat_angle, folds)
+  }
+
   // What's laid out is the tiling and the twist that were asked for, on the sheet that was.
   claim before Layout.pattern(layout, _, outline) {
     identical(layout.repeat, Repeat(@tiling))

@@ -92,6 +92,12 @@ fn fold(design: Design, folder: Path) {
           and picture == Backlit(pattern).draw(design.title()).bytes))
   }
 
+  // It only succeeds once both pictures are saved.
+  claim if succeeds {
+    io.save(creases_file(folder), _, _) returned _
+      and io.save(backlit_file(folder), _, _) returned _
+  }
+
   // Only the old view is ever removed.
   claim before io.remove(path, _) { path == backlit_file(folder) }
 

@@ -4,6 +4,9 @@
 - Is the "shrink amount" what a tile loses, or what it keeps? Here it's the percentage that each side loses.
 - Which tilings are meant? Here they're the eleven that look the same at every vertex: the three regular ones, and the eight that mix polygons.
 - Which are the "local folding tests"? SPEC.md names two. Paper also needs a mountain and a valley on the two sides of a vertex's smallest angle, so that's a third test here. It rules out gentle twists of most tilings, though their creases don't cross.
+- Should designs that are too fine to fold be refused? Here a pleat can be as narrow as 0.01 mm, and `list` suggests such twists. Under about 0.1 mm, a pleat's two lines overlap and the printed thickness can be too low: `fold square -s 0.1 -t 0` says 3 layers, and has 9 where its pleats cross.
+- Should the repeats have a limit? Here they have none but the pleats' width, which allows thousands. The busiest tiling would need about 25 GB for 1,000.
+- Should a design of over 100 layers be refused, or shaded another way? Here its thick parts are all one dark brown.
 
 ## Rules that must always hold
 1. At every vertex inside my sheet, mountains and valleys differ by exactly two.
@@ -20,10 +23,11 @@
 - Lines get finer to leave bare paper in a narrow pleat, down to 0.1 mm. Where they still overlap, a valley's dashes lie on top of the mountain. A dense pattern's lines can be finer still.
 - Mountains and valleys repeat after every two repeats of the tiling. A design that can't repeat is refused, even on a sheet so small that it leaves out the part that won't fold.
 - Every pleat folds back and forth, with a valley opposite each of its mountains. Where that leaves a choice, a side folds as most of its tile's have so far, starting with mountains on the largest tiles. The same options always give the same pattern.
+- A repeat is the longer of the tiling's two steps, so 3.3.3.4.4 has nearly twice as many squares in a row as repeats.
 - A twist of 0 is allowed where it folds, and gives plain box pleats.
 - `list` and refusals suggest whole degrees, though `fold` takes fractions. `list` assumes the default repeats.
 - The backlit view is enlarged to fill its window, and turned so that its rows of repeats run as they do on the sheet. The folded size is measured that way up.
 - Thick designs are shown in thinner paper, so compare shades with a picture's own legend, which has up to twelve swatches. Past about 100 layers, all shades look alike.
-- The legend and the printed thickness come from counting layers along 2,000 lines, so they can miss a speck. The shading misses nothing.
+- The legend and the printed thickness come from counting layers along 2,000 lines, so they can miss a speck or a hairline. The shading misses nothing.
 - A save that fails or is cut short can leave creases.svg with no backlit.svg, but never beside the view of another design. Runs that save to the same folder take turns.
 - A link is never followed to save a picture. If creases.svg is a link, the save fails, and if backlit.svg is one, it's replaced.

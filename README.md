@@ -24,9 +24,9 @@ Designs twist fold tessellations. It shrinks and turns the tiles of a tiling, jo
 | `--sheet` | The paper's shape, `square` or `hexagon` | whichever suits the tiling |
 | `-o`, `--out` | The folder for the pictures, which replace any that are there | required |
 
-Too large a twist makes creases cross, and for most tilings too small a twist leaves no mountains and valleys that work. Both are refused, with a range to try. The exit code is 1 for a refusal, 2 for a wrong option and 3 if a picture can't be saved.
+Too large a twist makes creases cross, and for most tilings too small a twist leaves no mountains and valleys that work. Both are refused, with a range to try. The exit code is 1 for a refusal, 2 for a wrong option, 3 if a picture can't be saved and 101 if the summary can't be printed.
 
-Time and memory grow with the square of the repeats. The busiest tiling takes under a second for 60 (300,000 creases), and about 13 seconds and 2 GB for 300.
+Time and memory grow with the square of the repeats. The busiest tiling takes under a second for 60 (300,000 creases), and about 13 seconds and 2 GB for 300. A design that folds into one thick stack, with a shrink near 50 and hardly any twist, takes up to 40 times as long, in about the same memory.
 
 ## What's proved, and what isn't
 
@@ -34,24 +34,27 @@ Proved:
 - The vertex test passes exactly when mountains and valleys differ by two, alternating angles have equal sums, and no narrow angle is jammed between wider ones.
 - The four angles that are worked out for a tile's corner have equal alternating sums, and add up to a full turn. That the drawn creases meet at those angles is only tested.
 - A design is only refused for having no mountains and valleys when no repeating choice of them passes that test at every corner. Building the part that repeats, and working out the pleats' angle, are only tested.
+- A design is refused for creases that are too close just when its narrowest pleat measures under 0.01 mm. That measuring is only tested, and so is telling which twists cross.
 - The design that's folded has the options that were read from the command line, and its tiling, twist and sheet are the ones that get laid out. Where that puts the creases, and their scale, is only tested.
-- Whatever is saved as creases.svg or backlit.svg is that picture of that design's pattern. Drawing the pictures is only tested.
-- Nothing on disk is touched unless the design was accepted. Then no file is saved or removed but the two pictures.
+- Whatever is saved as creases.svg or backlit.svg is that picture of that design's pattern. A `fold` only succeeds once it has saved both. Drawing the pictures, and saving them under those names in the folder that was asked for, are only tested.
+- Nothing on disk is touched unless the design was accepted. Then no file is saved or removed but the two pictures. That a link can't lead a save elsewhere is only tested.
 - A `fold` that succeeds prints the warning about collisions.
 
 Checked on every run, with a proof that the check isn't skipped:
-- The search's answer passes the vertex test at every corner of the repeat.
-- Wherever creases end inside the finished sheet, mountains and valleys differ by exactly two. It's proved that this check counts every crease. Telling which ends are on the sheet's edge is only tested.
+- The directions that get laid out pass the vertex test at every corner of the repeat.
+- Wherever creases end inside the finished sheet, mountains and valleys differ by exactly two. It's proved that this check counts every crease. Telling which ends are on the sheet's edge is only tested, and so is that the sheet has all of its creases: a blank one would pass.
 - Those vertices have equal alternating sums, to 0.0001°, and no jammed angle. That measuring is only tested.
 
 Only tested, on random designs of up to three repeats, with the pictures read back:
 - A design is accepted or refused as a plain model says, and its creases are where the model puts them.
 - No two creases cross. On fixed samples, a twist is refused for crossing just when some two would.
 - The backlit view is the sheet reflected in every crease, with nothing torn, stretched or lost.
-- The count of layers misses no thickness but a speck's.
+- Its rows hang level, and the memory for it doesn't depend on how thick it is.
+- The count of layers misses no thickness that covers a spot 0.3 mm across.
+- No solid line is painted over another kind of crease, and lines leave bare paper in any facet that's wide enough to print.
 
 Only tested, on fixed samples:
-- The search ends quickly for every tiling and angle.
+- The search ends quickly for every tiling and angle, and every pleat folds back and forth.
 - Each layer darkens a spot. test/viewer.py also checks in Chromium, if it's installed, that a spot's shade depends only on its layers and matches the legend. No other viewer is tested.
-- The sheet prints 180 mm wide, the legends are right, the paper hangs level, and the warning can be read on both pictures.
+- The sheet prints 180 mm wide, the legends are right, and the warning can be read on both pictures.
 - A failing disk, a power cut or a second run never leaves one design's view beside another's creases.

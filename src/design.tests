@@ -150,3 +150,14 @@ test "with no twist, the square grid's pleats fold back and forth" {
   [a, b, c, d] = met.sorted_by(crease => crease.line.from.x) else panic("not two pleats")
   expect a.direction != b.direction and c.direction != d.direction
 }
+
+// The first pleats are made in a flat sheet, so each of their lines folds one way from end to end.
+test "plain square pleats have four whole lines to fold first" {
+  pattern = Design { ..usual, tiling: :square, shrink: 10.0, turn: 0.0, repeats: 2 }.pattern()
+  whole = pattern.creases.filter(crease => pattern.creases.all(other => {
+    other.direction == crease.direction or crease.line.offset(other.line.middle()).abs() > 1.0
+  }))
+
+  // The other four lines cut each into five creases.
+  expect whole.size == 4 * 5
+}

@@ -1,3 +1,4 @@
+import random
 import ./crease_view
 import ./folding
 import ./model
@@ -160,4 +161,22 @@ test "plain square pleats have four whole lines to fold first" {
 
   // The other four lines cut each into five creases.
   expect whole.size == 4 * 5
+}
+
+test "the square tiling with no twist is pleated one way and then the other" (seed: u64) {
+  var rng = random.new(seed)
+  design = Design {
+    tiling: :square,
+    shrink: if rng.below(2) == 0 { F64(5 + 5 * rng.below(19)) } else { 0.05 + 99.9 * rng.float() },
+    turn: [0.0, -0.0][rng.below(2)],
+    repeats: 1 + rng.below(12),
+    shape: Shape.all[rng.below(Shape.all.size)],
+  }
+
+  pattern = design.pattern() catch refusal {
+    expect refusal == model.refusal(design)
+    return
+  }
+
+  expect model.is_pleated_both_ways(pictures.creases(elements(crease_view.draw("", pattern))))
 }

@@ -5,6 +5,7 @@ import ./design { Design, Refusal }
 import ./pattern { Crease, Pattern }
 import ./plane { Point, Polygon, Segment, polar }
 import ./tiling { Tiling }
+import ./vertex { Direction }
 
 // The widest pleat that can fold, worked out by hand. Past 60 degrees, the sides of an equilateral
 // tile or hub would have to alternate, and three can't. In 3.12.12, the hubs' corners of 30 degrees
@@ -96,4 +97,43 @@ pub fn layers(pattern: Pattern) -> List<Polygon?> {
     if plane.area(piece) < 1e-5 { return none }
     folded_with(pattern.creases, plane.center(piece), piece)
   })
+}
+
+// Whether pleating along all the lines that run one way, and then along the others, leaves these
+// creases. Either way may come first, and each may start with either direction.
+pub fn is_pleated_both_ways(all: [Crease]) -> Bool {
+  [vec2(1.0, 0.0), vec2(0.0, 1.0)].any(way => {
+    Direction.all.any(first => Direction.all.any(second => is_pleated(all, way, first, second)))
+  })
+}
+
+// The first pleats gather the sheet along `way`, and turn every other strip of it face down.
+fn is_pleated(all: [Crease], way: Point, first: Direction, second: Direction) -> Bool {
+  other_way = way.perpendicular()
+  (first_lines, second_lines) = (lines_across(all, way), lines_across(all, other_way))
+  all.all(crease => {
+    middle = crease.line.middle()
+    strip = first_lines.count(at => at < middle.dot(way) - 1e-7)
+    if is_across(crease, way) { return crease.direction == reversed(first, strip) }
+
+    earlier = second_lines.count(at => at < middle.dot(other_way) - 1e-7)
+    is_across(crease, other_way) and crease.direction == reversed(reversed(second, earlier), strip)
+  })
+}
+
+fn is_across(crease: Crease, way: Point) -> Bool { crease.line.span().dot(way).abs() < 1e-7 }
+
+// How far along `way` each line across it is.
+fn lines_across(all: [Crease], way: Point) -> List<F64> {
+  var found = List<F64>()
+  for crease in all.filter(crease => is_across(crease, way)) {
+    at = crease.line.middle().dot(way)
+    if found.all(other => (other - at).abs() > 1e-7) { found.push(at) }
+  }
+
+  found
+}
+
+fn reversed(direction: Direction, times: Int) -> Direction {
+  if times % 2 == 0 { direction } else { direction.opposite() }
 }

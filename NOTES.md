@@ -16,6 +16,7 @@
 5. The backlit view shows my own sheet, folded on every crease, with nothing torn, stretched or lost.
 6. The shade at each spot depends only on how many layers lie there, and more layers are darker, until no light gets through.
 7. I'm never promised more than local foldability.
+8. The square tiling with no twist always gives me directions that I can fold by pleating one way and then the other.
 
 ## Other rules
 - The sheet is 180 mm wide, to print on A4 or Letter. A hexagon is measured from corner to corner.
@@ -24,7 +25,7 @@
 - Mountains and valleys repeat after every two repeats of the tiling. A design that can't repeat is refused, even on a sheet so small that it leaves out the part that won't fold.
 - Every pleat folds back and forth, with a valley opposite each of its mountains. Where that leaves a choice, a side folds as most of its tile's have so far, starting with mountains on the largest tiles. The same options always give the same pattern.
 - A repeat is the longer of the tiling's two steps, so 3.3.3.4.4 has nearly twice as many squares in a row as repeats.
-- A twist of 0 is allowed where it folds, and gives plain box pleats.
+- A twist of 0 is allowed where it folds, and gives plain box pleats. The square tiling is then pleated along its upright lines first, with a mountain on the right and the top of each tile. Any other twist, however slight, gets its directions from the search.
 - `list` and refusals suggest whole degrees, though `fold` takes fractions. `list` assumes the default repeats.
 - The backlit view is enlarged to fill its window, and turned so that its rows of repeats run as they do on the sheet. The folded size is measured that way up.
 - Thick designs are shown in thinner paper, so compare shades with a picture's own legend, which has up to twelve swatches. Past about 100 layers, all shades look alike.

@@ -24,6 +24,8 @@ Designs twist fold tessellations. It shrinks and turns the tiles of a tiling, jo
 | `--sheet` | The paper's shape, `square` or `hexagon` | whichever suits the tiling |
 | `-o`, `--out` | The folder for the pictures, which replace any that are there | required |
 
+The square tiling with a twist of 0 gives plain pleats. Pleat the sheet back and forth along all the upright lines, and then pleat that folded sheet along the level ones.
+
 Too large a twist makes creases cross, and for most tilings too small a twist leaves no mountains and valleys that work. Both are refused, with a range to try. The exit code is 1 for a refusal, 2 for a wrong option, 3 if a picture can't be saved and 101 if the summary can't be printed.
 
 Time and memory grow with the square of the repeats. The busiest tiling takes under a second for 60 (300,000 creases), and about 13 seconds and 2 GB for 300. A design that folds into one thick stack, with a shrink near 50 and hardly any twist, takes up to 40 times as long, in about the same memory.
@@ -47,6 +49,7 @@ Checked on every run, with a proof that the check isn't skipped:
 
 Only tested, on random designs of up to three repeats, with the pictures read back:
 - A design is accepted or refused as a plain model says, and its creases are where the model puts them.
+- The square tiling with no twist has the directions left by pleating one way and then the other. This is tried on up to twelve repeats.
 - No two creases cross. On fixed samples, a twist is refused for crossing just when some two would.
 - The backlit view is the sheet reflected in every crease, with nothing torn, stretched or lost.
 - Its rows hang level, and the memory for it doesn't depend on how thick it is.

@@ -61,6 +61,10 @@ fn Design.plan(self) -> (Layout, List<Folds>) {
   twist = Twist.of(@shrink, @turn) else fail Refusal.creases_cross
   layout = Layout { repeat: Repeat(@tiling), twist, scale: @scale() }
   if layout.narrowest_pleat() < least_gap { fail Refusal.creases_merge }
+  if @tiling == :square and @turn == 0.0 {
+    return (layout, pleats.plain(layout.repeat, twist.pleat_angle))
+  }
+
   folds = pleats.choose(layout.repeat, twist.pleat_angle) else fail Refusal.no_directions
   (layout, folds)
 }

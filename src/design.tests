@@ -180,3 +180,14 @@ test "the square tiling with no twist is pleated one way and then the other" (se
 
   expect model.is_pleated_both_ways(pictures.creases(elements(crease_view.draw("", pattern))))
 }
+
+test "every other design has the directions that the search finds" {
+  (tiling, turn) = each(
+    (Tiling.square, 1e-9),
+    (Tiling.square, -1.0),
+    (Tiling.truncated_square, 0.0),
+    (Tiling.truncated_trihexagonal, 0.0),
+  )
+  (layout, folds) = Design { ..usual, tiling, turn }.plan()
+  expect folds == pleats.choose(layout.repeat, layout.twist.pleat_angle)
+}

@@ -43,8 +43,28 @@ pub fn choose(repeat: Repeat, pleat_angle: Angle) -> List<Folds>? {
   }
 
   // Only the local tests may refuse a design, so zigzags are used just where they're possible.
-  answer = try (with_zigzags(problem, repeat).solve() else problem.solve())
-  List.filled_by(repeat.corners.size, corner => Folds {
+  as_folds(try (with_zigzags(problem, repeat).solve() else problem.solve()))
+}
+
+// The folds that a grid of unturned squares is left with, when it's pleated along its upright lines
+// and then along its level ones. The local tests allow others, but their layers can collide.
+pub fn plain(grid: Repeat, pleat_angle: Angle) -> List<Folds> {
+  claim fold_flat(grid, pleat_angle, result)
+
+  // Of a square's eight creases, the first four are its right and top sides, and an end of each of
+  // those sides' pleats.
+  answer: List<Direction> = List.filled_by(2 * grid.corners.size, crease => if crease % 8 < 4 {
+    :mountain
+  } else {
+    :valley
+  })
+
+  if not puzzle(grid, pleat_angle).accepts(answer) { panic("only a square grid has plain pleats") }
+  as_folds(answer)
+}
+
+fn as_folds(answer: [Direction]) -> List<Folds> {
+  List.filled_by(answer.size / 2, corner => Folds {
     side: answer[side_crease(corner)],
     end: answer[end_crease(corner)],
   })

@@ -95,7 +95,7 @@ fn Puzzle.checked(self, choices: [Direction?]) -> List<Direction>? {
   if @accepts(answer) { answer } else { none }
 }
 
-fn Puzzle.accepts(self, answer: [Direction]) -> Bool {
+pub fn Puzzle.accepts(self, answer: [Direction]) -> Bool {
   claim result == @is_solved_by(answer)
 
   if answer.size != @creases.size { return false }

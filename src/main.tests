@@ -181,3 +181,12 @@ test "a link in place of a picture never leads a save to another file" with scen
     expect run.exit_code == exit_code
   })
 }
+
+test "hairline pleats are refused" with scenarios {
+  options = each("-s 0.1 -t 0", "-t 53")
+  with_tool(() => {
+    run = run_command("fold square {options} -o out")
+    expect run.exit_code == 1 and run.stdout == "" and run.stderr.contains("0.5 mm")
+    expect read_file("out/creases.svg") is none
+  })
+}

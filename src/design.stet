@@ -31,10 +31,11 @@ pub fn Design.pattern(self) -> Pattern {
     }
   }
 
-  // Only a pleat that's too narrow makes creases merge.
+  // Creases merge just when a pleat is under 0.5 mm across, by more than rounding.
   claim if Twist.of(@shrink, @turn) is some(twist) {
     (fails Refusal.creases_merge)
-      == (Layout { repeat: Repeat(@tiling), twist, scale: @scale() }.narrowest_pleat() < 0.01)
+      == (Layout { repeat: Repeat(@tiling), twist, scale: @scale() }.narrowest_pleat()
+        < 0.5 - 1e-12)
   }
 
   // The directions that are laid out pass the local tests at every corner.

@@ -73,6 +73,13 @@ test "a design is refused just when the plain model says, and for its reason" (s
   expect design.refusal() == model.refusal(design)
 }
 
+test "the repeats that are accepted end just where the model's pleats get too narrow" (seed: u64) {
+  var design = accepted_design(seed)
+  while model.refusal(design) is none { design.repeats += 1 }
+  expect design.plan() fails :creases_merge
+  expect Design { ..design, repeats: design.repeats - 1 }.is_accepted()
+}
+
 // With no twist, the square grid's pleats are as wide as what a tile of 180 mm loses or keeps.
 test "a pleat can be as narrow as 0.01 mm" {
   grid = Design { ..usual, tiling: :square, turn: 0.0, repeats: 1 }

@@ -1,13 +1,5 @@
 # Notes
 
-## Open questions
-- Is the "shrink amount" what a tile loses, or what it keeps? Here it's the percentage that each side loses.
-- Which tilings are meant? Here they're the eleven that look the same at every vertex: the three regular ones, and the eight that mix polygons.
-- Which are the "local folding tests"? SPEC.md names two. Paper also needs a mountain and a valley on the two sides of a vertex's smallest angle, so that's a third test here. It rules out gentle twists of most tilings, though their creases don't cross.
-- Should designs that are too fine to fold be refused? Here a pleat can be as narrow as 0.01 mm, and `list` suggests such twists. Under about 0.1 mm, a pleat's two lines overlap and the printed thickness can be too low: `fold square -s 0.1 -t 0` says 3 layers, and has 9 where its pleats cross.
-- Should the repeats have a limit? Here they have none but the pleats' width, which allows thousands. The busiest tiling would need about 25 GB for 1,000.
-- Should a design of over 100 layers be refused, or shaded another way? Here its thick parts are all one dark brown.
-
 ## Rules that must always hold
 1. At every vertex inside my sheet, mountains and valleys differ by exactly two.
 2. At every vertex inside my sheet, the alternating angles have equal sums.
@@ -17,10 +9,12 @@
 6. The shade at each spot depends only on how many layers lie there, and more layers are darker, until no light gets through.
 7. I'm never promised more than local foldability.
 8. The square tiling with no twist always gives me directions that I can fold by pleating one way and then the other.
+9. I never get a pleat under 0.5 mm across.
 
 ## Other rules
 - The sheet is 180 mm wide, to print on A4 or Letter. A hexagon is measured from corner to corner.
-- A design is refused if a pleat would be under 0.01 mm across, since its creases would as good as touch. That's the only limit on repeats.
+- A pleat's width is the least distance between two of its opposite creases, before the sheet's edge cuts it. So that exactly 0.5 mm is accepted, a trillionth of a millimeter is allowed for rounding.
+- A refusal gives the first reason that applies: creases cross, a pleat is too narrow, or no directions work.
 - Lines get finer to leave bare paper in a narrow pleat, down to 0.1 mm. Where they still overlap, a valley's dashes lie on top of the mountain. A dense pattern's lines can be finer still.
 - Mountains and valleys repeat after every two repeats of the tiling. A design that can't repeat is refused, even on a sheet so small that it leaves out the part that won't fold.
 - Every pleat folds back and forth, with a valley opposite each of its mountains. Where that leaves a choice, a side folds as most of its tile's have so far, starting with mountains on the largest tiles. The same options always give the same pattern.

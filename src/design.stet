@@ -14,8 +14,11 @@ pub data Design { tiling: Tiling, shrink: Shrink, turn: Turn, repeats: Repeats, 
 
 pub type Refusal = creases_cross | creases_merge | no_directions
 
-// Creases that are closer than this, in millimeters, can't be told from ones that touch.
-pub const least_gap = 0.01
+// Nobody can fold a pleat that's narrower than this, in millimeters.
+pub const least_gap = 0.5
+
+// A pleat of exactly that width can measure a little less, but not by this much.
+const gap_rounding = 1e-12
 
 pub fn Design.pattern(self) -> Pattern {
   claim if succeeds {
@@ -61,7 +64,7 @@ pub fn Design.pattern(self) -> Pattern {
 fn Design.plan(self) -> (Layout, List<Folds>) {
   twist = Twist.of(@shrink, @turn) else fail Refusal.creases_cross
   layout = Layout { repeat: Repeat(@tiling), twist, scale: @scale() }
-  if layout.narrowest_pleat() < least_gap { fail Refusal.creases_merge }
+  if layout.narrowest_pleat() < least_gap - gap_rounding { fail Refusal.creases_merge }
   if @tiling == :square and @turn == 0.0 {
     return (layout, pleats.plain(layout.repeat, twist.pleat_angle))
   }

@@ -81,10 +81,19 @@ test "the repeats that are accepted end just where the model's pleats get too na
 }
 
 // With no twist, the square grid's pleats are as wide as what a tile of 180 mm loses or keeps.
-test "a pleat can be as narrow as 0.01 mm" {
+test "a pleat can be as narrow as 0.5 mm" {
   grid = Design { ..usual, tiling: :square, turn: 0.0, repeats: 1 }
-  expect Design { ..grid, shrink: each(0.0056, 99.9944) }.refusal() is none
-  expect Design { ..grid, shrink: each(0.0055, 99.9945) }.refusal() == :creases_merge
+  expect Design { ..grid, shrink: each(0.2778, 99.7222) }.refusal() is none
+  expect Design { ..grid, shrink: each(0.2777, 99.7223) }.refusal() == :creases_merge
+}
+
+// With nine repeats a tile is 20 mm wide, and 2.5% of that is 0.5 mm.
+test "exactly 0.5 mm is accepted however it rounds, and a hair less isn't" {
+  nines = each(1..=20)
+  grid = Design { ..usual, tiling: :square, turn: 0.0, repeats: 9 * nines }
+  (shrink, hair) = each((2.5 * F64(nines), -1e-9), (100.0 - 2.5 * F64(nines), 1e-9))
+  expect Design { ..grid, shrink }.is_accepted()
+  expect Design { ..grid, shrink: shrink + hair }.plan() fails :creases_merge
 }
 
 fn Design.drawn_lines(self) -> List<Segment> {

@@ -86,8 +86,8 @@ test "a grid that folds into a single stack hangs level too" {
 
 test "every tiling's rows hang level at the usual number of repeats" {
   tiling = each(Tiling.all)
-  turn = each(30.0, -45.0)
-  design = Design { tiling, shrink: each(30.0, 40.0), turn, repeats: 5, shape: tiling.sheet }
+  (shrink, turn) = each((30.0, 30.0), (30.0, -40.0), (40.0, 30.0), (40.0, -45.0))
+  design = Design { tiling, shrink, turn, repeats: 5, shape: tiling.sheet }
   pieces = fold(design.pattern())
 
   // These two facets are copies of each other, one repeat apart.

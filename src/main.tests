@@ -39,7 +39,7 @@ test "a refusal leaves the last design's pictures alone" with scenarios {
     before = read_file("out/creases.svg")
     expect run_command("fold square -t 60 -o out") == CommandResult {
       exit_code: 1,
-      stderr: "twistfold: at this shrink, creases cross once the twist reaches 53.13°. Try a twist of 0° to 53° either way.\n",
+      stderr: "twistfold: at this shrink, creases cross once the twist reaches 53.13°. Try a twist of 0° to 51° either way.\n",
     }
 
     expect read_file("out/creases.svg") == before
@@ -65,12 +65,12 @@ test "the other refusals also say what to try" with scenarios {
   with_tool(() => {
     expect run_command("fold hexagon -t 5 -o out") == CommandResult {
       exit_code: 1,
-      stderr: "twistfold: no mountains and valleys pass the local folding tests at so small a twist. Try a twist of 13° to 53° either way.\n",
+      stderr: "twistfold: no mountains and valleys pass the local folding tests at so small a twist. Try a twist of 13° to 50° either way.\n",
     }
 
     expect run_command("fold hexagon -r 100000 -o out") == CommandResult {
       exit_code: 1,
-      stderr: "twistfold: some creases would be less than 0.01 mm apart. Try a shrink nearer 50, or fewer repeats.\n",
+      stderr: "twistfold: some creases would be less than 0.5 mm apart. Try a shrink nearer 50, or fewer repeats.\n",
     }
   })
 }
@@ -81,9 +81,29 @@ test "list has a line for each tiling" with scenarios {
     expect printed.lines().size == 12
     expect printed.starts_with("""
       tiling                  polygons     twists at shrink 50%
-      triangle                3.3.3.3.3.3  16° to 59° either way
-      square                  4.4.4.4      0° to 59° either way
+      triangle                3.3.3.3.3.3  16° to 58° either way
+      square                  4.4.4.4      0° to 58° either way
       """)
+  })
+}
+
+test "list suggests no twist whose pleats are too narrow" with scenarios {
+  with_tool(() => {
+    expect run_command("list").stdout == """
+      tiling                  polygons     twists at shrink 40%
+      triangle                3.3.3.3.3.3  13° to 51° either way
+      square                  4.4.4.4      0° to 51° either way
+      hexagon                 6.6.6        13° to 50° either way
+      trihexagonal            3.6.3.6      13° to 50° either way
+      truncated-square        4.8.8        0° to 49° either way
+      truncated-hexagonal     3.12.12      29° to 48° either way
+      rhombitrihexagonal      3.4.6.4      13° to 49° either way
+      truncated-trihexagonal  4.6.12       0° to 47° either way
+      snub-square             3.3.4.3.4    13° to 49° either way
+      snub-hexagonal          3.3.3.3.6    13° to 48° either way
+      elongated-triangular    3.3.3.4.4    13° to 49° either way
+
+      """
   })
 }
 
@@ -147,22 +167,22 @@ test "two runs at once leave both pictures of the same design" with scenarios {
 test "a refusal gives the limit for the shrink that was asked for" with scenarios {
   with_tool(() => {
     expect run_command("fold square -s 95 -t 88 -o out").stderr
-      == "twistfold: at this shrink, creases cross once the twist reaches 87.13°. Try a twist of 0° to 86° either way.\n"
+      == "twistfold: at this shrink, creases cross once the twist reaches 87.13°. Try a twist of 0° to 71° either way.\n"
   })
 }
 
-// With five repeats these pleats are 0.011 mm across, and a twist of 1° halves that.
+// With five repeats these pleats are 0.504 mm across, and a twist of 1° makes that 0.499.
 test "list assumes the default repeats" with scenarios {
   with_tool(() => {
-    expect run_command("list -s 0.03").stdout.contains("4.4.4.4      0° either way\n")
+    expect run_command("list -s 1.4").stdout.contains("4.4.4.4      0° either way\n")
   })
 }
 
-// A hexagon of 180 by 156 mm, with hardly any pleats.
+// A hexagon of 180 by 156 mm, with just the tips of two corners folded in.
 test "the folded size is the width and then the height" with scenarios {
   with_tool(() => {
-    expect run_command("fold square -s 0.1 -t 0 --sheet hexagon -o out").stdout
-      .contains("folds to 180 by 156 mm")
+    expect run_command("fold square -s 0.3 -t 0 -r 1 --sheet hexagon -o out").stdout
+      .contains("folds to 179 by 156 mm")
   })
 }
 
@@ -188,5 +208,20 @@ test "hairline pleats are refused" with scenarios {
     run = run_command("fold square {options} -o out")
     expect run.exit_code == 1 and run.stdout == "" and run.stderr.contains("0.5 mm")
     expect read_file("out/creases.svg") is none
+  })
+}
+
+test "plain pleats are summed up, down to the narrowest" with scenarios {
+  (options, count, size) = each(("-t 0", "110", 148), ("-t 0 -r 36", "5,256", 144))
+  with_tool(() => {
+    expect run_command("fold square -s 10 {options} -o out") == CommandResult {
+      stdout: """
+        square (4.4.4.4), shrink 10%, twist 0°
+        creases.svg: {count} mountains and {count} valleys, on a sheet 180 mm wide
+        backlit.svg: folds to {size} by {size} mm, up to 9 layers thick
+        Locally foldable only: each vertex folds flat, but layers might still collide.
+
+        """,
+    }
   })
 }

@@ -32,7 +32,7 @@ pub fn single_twist() -> Pattern {
   sample(:square, :square, scale: 360.0, shrink: 90.0, turn: turn)
 }
 
-// Any design with a few repeats. About two in five are refused. It comes from a seed, since
+// Any design with a few repeats. Just over half are refused. It comes from a seed, since
 // generated numbers would crowd at the ends of their ranges.
 pub fn any_design(seed: u64) -> Design {
   var rng = random.new(seed)
@@ -59,9 +59,15 @@ fn draw_design(edit rng: random.Rng) -> Design {
     return Design { tiling, shape, repeats, shrink, turn: F64(15 * (rng.below(11) - 5)) }
   }
 
-  // One twist in four is within a hair of crossing, on either side.
+  // One twist in four is within a hair of crossing, on either side. Another is a little short of
+  // that, where the pleats get too narrow.
   shrink = 0.05 + 99.9 * rng.float()
   limit = (1.0 - shrink / 100.0).acos().to_degrees()
-  share = if rng.below(4) == 0 { 0.995 + 0.006 * rng.float() } else { 1.2 * rng.float() }
+  share = match rng.below(4) {
+    0 => 0.995 + 0.006 * rng.float()
+    1 => 0.9 + 0.095 * rng.float()
+    else => 1.2 * rng.float()
+  }
+
   Design { tiling, shape, repeats, shrink, turn: limit * share * F64(2 * rng.below(2) - 1) }
 }

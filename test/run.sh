@@ -18,9 +18,16 @@ test "$code" -eq 1
 grep -q 'creases cross' message
 test ! -e refused
 
-# The busiest tiling, with far more creases than anyone could fold, has every one of them drawn.
-"$PROGRAM" fold truncated-trihexagonal --sheet square --repeats 60 --out large > summary
-counted=$(tr -d , < summary | awk '/^creases.svg/ { print $2 + $5 }')
-test "$counted" -gt 300000
-test "$(grep -c '^M' large/creases.svg)" -eq "$counted"
-test "$(tail -n 1 large/backlit.svg)" = '</svg>'
+# Takes the number of creases that a design has, and then its options.
+expect_all_drawn() {
+  creases=$1
+  shift
+  "$PROGRAM" fold "$@" --sheet square --out large > summary
+  test "$(tr -d , < summary | awk '/^creases.svg/ { print $2 + $5 }')" -eq "$creases"
+  test "$(grep -c '^M' large/creases.svg)" -eq "$creases"
+  test "$(tail -n 1 large/backlit.svg)" = '</svg>'
+}
+
+# The busiest tiling at its most repeats, and then the largest design of all.
+expect_all_drawn 154570 truncated-trihexagonal --shrink 42.3 --twist 0 --repeats 43
+expect_all_drawn 259920 square --shrink 50 --twist 0 --repeats 180

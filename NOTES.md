@@ -15,7 +15,7 @@
 - The sheet is 180 mm wide, to print on A4 or Letter. A hexagon is measured from corner to corner.
 - A pleat's width is the least distance between two of its opposite creases, before the sheet's edge cuts it. So that exactly 0.5 mm is accepted, a trillionth of a millimeter is allowed for rounding.
 - A refusal gives the first reason that applies: creases cross, a pleat is too narrow, or no directions work.
-- Lines get finer to leave bare paper in a narrow pleat, down to 0.1 mm. Where they still overlap, a valley's dashes lie on top of the mountain. A dense pattern's lines can be finer still.
+- Lines get finer to leave bare paper in a narrow pleat, and a dense pattern's can be finer still. Where they meet, a valley's dashes lie on top of the mountain.
 - Mountains and valleys repeat after every two repeats of the tiling. A design that can't repeat is refused, even on a sheet so small that it leaves out the part that won't fold.
 - Every pleat folds back and forth, with a valley opposite each of its mountains. Where that leaves a choice, a side folds as most of its tile's have so far, starting with mountains on the largest tiles. The same options always give the same pattern.
 - A repeat is the longer of the tiling's two steps, so 3.3.3.4.4 has nearly twice as many squares in a row as repeats.

@@ -54,7 +54,7 @@ Only tested, on random designs of up to three repeats, with the pictures read ba
 - The backlit view is the sheet reflected in every crease, with nothing torn, stretched or lost.
 - Its rows hang level, and the memory for it doesn't depend on how thick it is.
 - The count of layers misses no thickness that covers a spot 0.3 mm across.
-- No solid line is painted over another kind of crease, and lines leave bare paper in any facet that's wide enough to print.
+- No solid line is painted over another kind of crease, and lines leave bare paper in every facet.
 
 Only tested, on fixed samples:
 - The search ends quickly for every tiling and angle, and every pleat folds back and forth.

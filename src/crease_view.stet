@@ -7,9 +7,8 @@ import ./vertex { Direction }
 // Enough for another origami program to measure the angles between the shortest creases.
 const places = 6
 
-// The usual width of a line, and the finest that's sure to print, in millimeters.
+// The usual width of a line, in millimeters.
 const full_width = 0.35
-const fine_width = 0.1
 
 pub fn draw(title: Str, pattern: Pattern) -> Text {
   outline = svg.points(pattern.sheet, places)
@@ -41,7 +40,7 @@ fn creases(pattern: Pattern, direction: Direction) -> Html {
 // Lines are finer in a dense pattern, and where they would otherwise fill a pleat.
 fn line_width(pattern: Pattern) -> F64 {
   for_density = 10.0 / F64(pattern.facets.size).sqrt()
-  for_pleats = (pattern.narrowest_pleat * 2.0 / 3.0).clamp(fine_width, full_width)
+  for_pleats = min(pattern.narrowest_pleat * 2.0 / 3.0, full_width)
   min(for_density, for_pleats)
 }
 

@@ -1,4 +1,4 @@
-import ./design { caution }
+import ./design { Design, caution }
 import ./inspection
 import ./pattern { Crease }
 import ./pictures { Element, elements }
@@ -89,14 +89,18 @@ fn hidden_creases(page: [Element]) -> Int {
   hidden
 }
 
-// `list` suggests this twist, whose pleats are 0.07 mm across.
 test "the valleys of the sharpest suggested twist can be seen" {
-  expect hidden_creases(elements(draw("", sample(:square, :square, scale: 36.0, turn: 53.0)))) == 0
+  expect hidden_creases(elements(draw("", sample(:square, :square, scale: 36.0, turn: 51.0)))) == 0
 }
 
-test "no crease is hidden, and a facet that's wide enough to print keeps some bare paper" (
-  seed: u64,
-) {
+// The sheet's edge cuts some of these valleys to 0.25 mm, so a mountain's ink reaches their
+// middles.
+test "a short valley is painted on top of the mountain that it meets" {
+  design = Design { tiling: :square, shrink: 0.28, turn: 0.0, repeats: 1, shape: :square }
+  expect hidden_creases(elements(draw("", design.pattern()))) == 0
+}
+
+test "no crease is hidden, and every facet keeps some bare paper" (seed: u64) {
   pattern = accepted_design(seed).pattern()
   page = elements(draw("", pattern))
   expect hidden_creases(page) == 0
@@ -104,7 +108,7 @@ test "no crease is hidden, and a facet that's wide enough to print keeps some ba
   for path in page.filter(part => part.name == "path" and not part.is_legend) {
     for facet in pattern.facets {
       room = 2.0 * plane.depth(facet, plane.center(facet))
-      expect room < 0.11 or path.number("stroke-width") < room
+      expect path.number("stroke-width") < room
     }
   }
 }

@@ -10,6 +10,7 @@
 7. I'm never promised more than local foldability.
 8. The square tiling with no twist always gives me directions that I can fold by pleating one way and then the other.
 9. I never get a pleat under 0.5 mm across.
+10. Any twist or count of repeats that's suggested to me is accepted when I change just that.
 
 ## Other rules
 - The sheet is 180 mm wide, to print on A4 or Letter. A hexagon is measured from corner to corner.

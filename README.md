@@ -26,7 +26,7 @@ Designs twist fold tessellations. It shrinks and turns the tiles of a tiling, jo
 
 The square tiling with a twist of 0 gives plain pleats. Pleat the sheet back and forth along all the upright lines, and then pleat that folded sheet along the level ones.
 
-Too large a twist makes creases cross, and for most tilings too small a twist leaves no mountains and valleys that work. Both are refused, with a range to try. So is a design with a pleat under 0.5 mm across. The exit code is 1 for a refusal, 2 for a wrong option, 3 if a picture can't be saved and 101 if the summary can't be printed.
+Too large a twist makes creases cross, and for most tilings too small a twist leaves no mountains and valleys that work. Both are refused, with a range to try. So is a design with a pleat under 0.5 mm across, and if fewer repeats would be accepted, that refusal gives the most that would. The exit code is 1 for a refusal, 2 for a wrong option, 3 if a picture can't be saved and 101 if the summary can't be printed.
 
 The pleats' width is the only limit on repeats. At the best shrink and twist it allows 180 of the square tiling, and from 37 to 117 of the others, whose largest designs take under a second and about 70 MB. The largest of all is `fold square -s 50 -t 0 -r 180`, whose 259,920 creases fold into one thick stack. It takes about 30 seconds and 85 MB.
 
@@ -37,6 +37,7 @@ Proved:
 - The four angles that are worked out for a tile's corner have equal alternating sums, and add up to a full turn. That the drawn creases meet at those angles is only tested.
 - A design is only refused for having no mountains and valleys when no repeating choice of them passes that test at every corner. Building the part that repeats, and working out the pleats' angle, are only tested.
 - A design is refused for creases that are too close just when its narrowest pleat measures under 0.5 mm, by more than rounding. That measuring is only tested, and so is telling which twists cross.
+- A count of repeats that's found for a refusal is lower than the one asked for, and isn't itself refused. That it's the most, and that it's printed, are only tested.
 - The design that's folded has the options that were read from the command line, and its tiling, twist and sheet are the ones that get laid out. Where that puts the creases, and their scale, is only tested.
 - Whatever is saved as creases.svg or backlit.svg is that picture of that design's pattern. A `fold` only succeeds once it has saved both. Drawing the pictures, and saving them under those names in the folder that was asked for, are only tested.
 - Nothing on disk is touched unless the design was accepted. Then no file is saved or removed but the two pictures. That a link can't lead a save elsewhere is only tested.
@@ -49,6 +50,7 @@ Checked on every run, with a proof that the check isn't skipped:
 
 Only tested, on random designs of up to three repeats, with the pictures read back:
 - A design is accepted or refused as a plain model says, and its creases are where the model puts them.
+- The suggested twists are just the whole degrees that are accepted, and the suggested repeats are the most that are. This is tried on up to 120 repeats.
 - The square tiling with no twist has the directions left by pleating one way and then the other. This is tried on up to twelve repeats.
 - No two creases cross. On fixed samples, a twist is refused for crossing just when some two would.
 - The backlit view is the sheet reflected in every crease, with nothing torn, stretched or lost.

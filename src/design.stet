@@ -89,6 +89,22 @@ pub fn Design.working_turns(self) -> (Int, Int)? {
   (try working.first(), try working.last())
 }
 
+// The most repeats below this design's that would be accepted, with the other choices as they are.
+// More repeats only narrow the pleats, so no count is accepted after one that's refused.
+pub fn Design.fewer_repeats(self) -> Repeats? {
+  claim if result is some(repeats) {
+    repeats < @repeats and (Design { ..self, repeats }).is_accepted()
+  }
+
+  var most: Repeats? = none
+  for repeats in 1..@repeats {
+    if not (Design { ..self, repeats }).is_accepted() { break }
+    most = repeats
+  }
+
+  most
+}
+
 fn Design.scale(self) -> F64 {
   cell = @tiling.cell()
   sheet.width / F64(@repeats) / max(cell.across.length(), cell.up.length())

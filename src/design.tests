@@ -80,6 +80,25 @@ test "the repeats that are accepted end just where the model's pleats get too na
   expect Design { ..design, repeats: design.repeats - 1 }.is_accepted()
 }
 
+test "the repeats and twists that are suggested are just those that the model accepts" (seed: u64) {
+  var design = any_design(seed)
+  design.repeats *= 1 + Int(seed % 40)
+
+  var most: Repeats? = none
+  for repeats in 1..design.repeats {
+    if model.refusal(Design { ..design, repeats }) is none { most = repeats }
+  }
+
+  expect design.fewer_repeats() == most
+
+  turns = design.working_turns()
+  for degrees in -90..=90 {
+    turned = Design { ..design, turn: F64(degrees) }
+    is_suggested = turns is some((low, high)) and low <= degrees.abs() <= high
+    expect is_suggested == (model.refusal(turned) is none) and is_suggested == turned.is_accepted()
+  }
+}
+
 // With no twist, the square grid's pleats are as wide as what a tile of 180 mm loses or keeps.
 test "a pleat can be as narrow as 0.5 mm" {
   grid = Design { ..usual, tiling: :square, turn: 0.0, repeats: 1 }

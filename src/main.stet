@@ -151,10 +151,16 @@ fn explain(refusal: Refusal, design: Design) -> Text {
     :no_directions => "no mountains and valleys pass the local folding tests at so small a twist"
   }
 
-  match working_turns(design) {
+  var message: Text = match working_turns(design) {
     some(turns) => "{reason}. Try a twist of {turns}."
     none => "{reason}. Try a shrink nearer 50, or fewer repeats."
   }
+
+  if refusal == :creases_merge and design.fewer_repeats() is some(most) {
+    message.add(" At most {most.with_noun("repeat", "repeats")} would fit.")
+  }
+
+  message
 }
 
 fn run_fold(tiling: Tiling, options: FoldOptions) -> u8 {

@@ -70,7 +70,7 @@ test "the other refusals also say what to try" with scenarios {
 
     expect run_command("fold hexagon -r 100000 -o out") == CommandResult {
       exit_code: 1,
-      stderr: "twistfold: some creases would be less than 0.5 mm apart. Try a shrink nearer 50, or fewer repeats.\n",
+      stderr: "twistfold: some creases would be less than 0.5 mm apart. Try a shrink nearer 50, or fewer repeats. At most 58 repeats would fit.\n",
     }
   })
 }
@@ -222,6 +222,26 @@ test "plain pleats are summed up, down to the narrowest" with scenarios {
         Locally foldable only: each vertex folds flat, but layers might still collide.
 
         """,
+    }
+  })
+}
+
+test "a refusal of narrow pleats gives the most repeats that fit, if any do" with scenarios {
+  other_shrink = "Try a shrink nearer 50, or fewer repeats."
+  (options, advice) = each(
+    ("square -t 52", "Try a twist of 0° to 51° either way. At most 4 repeats would fit."),
+    ("square -s 10 -t 0 -r 37", "{other_shrink} At most 36 repeats would fit."),
+    ("truncated-trihexagonal -r 60", "{other_shrink} At most 21 repeats would fit."),
+    ("square -s 0.3 -t 0", "{other_shrink} At most 1 repeat would fit."),
+    ("square -s 50 -t 0 -r {Int.max_value()}", "{other_shrink} At most 180 repeats would fit."),
+    ("square -s 0.1 -t 0", "{other_shrink}"),
+    ("hexagon -t 5 -r 200", "{other_shrink}"),  // Fewer would have no directions.
+  )
+
+  with_tool(() => {
+    expect run_command("fold {options} -o out") == CommandResult {
+      exit_code: 1,
+      stderr: "twistfold: some creases would be less than 0.5 mm apart. {advice}\n",
     }
   })
 }

@@ -245,3 +245,25 @@ test "a refusal of narrow pleats gives the most repeats that fit, if any do" wit
     }
   })
 }
+
+test "a folder is saved to however it's spelled, and whether or not it exists" with scenarios {
+  folder = each("out/.", "out/./", "out/", "out/./.", "out//.", "./out/.")
+  is_there = each(false, true)
+  with_tool(() => {
+    if is_there {
+      expect run_command("fold hexagon -r 1 -o out").exit_code == 0
+    }
+
+    expect run_command("fold square -o {folder}") == CommandResult {
+      stdout: """
+        square (4.4.4.4), shrink 40%, twist 30°
+        creases.svg: 112 mountains and 108 valleys, on a sheet 180 mm wide
+        backlit.svg: folds to 120 by 120 mm, up to 7 layers thick
+        Locally foldable only: each vertex folds flat, but layers might still collide.
+
+        """,
+    }
+
+    expect_saved(Design { tiling: :square, shrink: 40.0, turn: 30.0, repeats: 5, shape: :square })
+  })
+}

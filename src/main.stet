@@ -11,10 +11,18 @@ import ./twist { Shrink, Turn }
 
 // A design that's refused leaves the disk as it was.
 claim before io.make_folders(_, _) { Design.pattern returned _ }
-claim before io.lock(_, _, _) { Design.pattern returned _ }
+claim before io.Folder.open_to_edit(_) { Design.pattern returned _ }
+claim before io.Folder.lock(_, _, _) { Design.pattern returned _ }
 claim before io.remove(_, _) { Design.pattern returned _ }
 claim before io.save(_, _, _) { Design.pattern returned _ }
-claim never uses files except [io.make_folders, io.lock, io.remove, io.save]
+
+claim never uses files except [
+  io.make_folders,
+  io.Folder.open_to_edit,
+  io.Folder.lock,
+  io.remove,
+  io.save,
+]
 
 // So the claims on `fold` cover every file that the program saves or removes.
 claim never uses files except [fold]
@@ -76,7 +84,7 @@ fn backlit_file(folder: Path) -> Path { file_in(folder, "backlit.svg") }
 // a view of one design beside the creases of another.
 fn save_pictures(folder: Path, creases: Str, view: Str) {
   io.make_folders(folder)
-  _lock = io.lock("{folder}/")
+  _lock = io.Folder.open_to_edit(folder).lock()
   io.remove(backlit_file(folder))
   io.save(creases_file(folder), creases)
   io.save(backlit_file(folder), view)

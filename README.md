@@ -28,7 +28,7 @@ The square tiling with a twist of 0 gives plain pleats. Pleat the sheet back and
 
 Too large a twist makes creases cross, and for most tilings too small a twist leaves no mountains and valleys that work. Both are refused, with a range to try. So is a design with a pleat under 0.5 mm across, and if fewer repeats would be accepted, that refusal gives the most that would. The exit code is 1 for a refusal, 2 for a wrong option, 3 if a picture can't be saved and 101 if the summary can't be printed.
 
-The pleats' width is the only limit on repeats. At the best shrink and twist it allows 180 of the square tiling, and from 37 to 117 of the others, whose largest designs take under a second and about 70 MB. The largest of all is `fold square -s 50 -t 0 -r 180`, whose 259,920 creases fold into one thick stack. It takes about 30 seconds and 85 MB.
+The pleats' width is the only limit on repeats. At the best shrink and twist it allows 180 of the square tiling, and from 37 to 117 of the others. Most designs take about a second or less, and up to about 70 MB, even at their most repeats. Those that fold into one thick stack, with a shrink near 50 and hardly any twist, are slower. The largest of all, `fold square -s 50 -t 0 -r 180`, has 259,920 creases, and takes about 25 seconds and 85 MB. Designs very near it take up to about 45 seconds and 130 MB.
 
 ## What's proved, and what isn't
 

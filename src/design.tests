@@ -196,6 +196,9 @@ test "plain square pleats have four whole lines to fold first" {
 
   // The other four lines cut each into five creases.
   expect whole.size == 4 * 5
+
+  // README.md says to begin with the upright lines.
+  expect whole.all(crease => crease.line.span().x.abs() < 1e-9)
 }
 
 test "the square tiling with no twist is pleated one way and then the other" (seed: u64) {

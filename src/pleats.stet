@@ -53,10 +53,8 @@ pub fn plain(grid: Repeat, pleat_angle: Angle) -> List<Folds> {
 
   // Of a square's eight creases, the first four are its right and top sides, and an end of each of
   // those sides' pleats.
-  answer: List<Direction> = List.filled_by(2 * grid.corners.size, crease => if crease % 8 < 4 {
-    :mountain
-  } else {
-    :valley
+  answer = List.filled_by(2 * grid.corners.size, crease => {
+    if crease % 8 < 4 { Direction.mountain } else { Direction.valley }
   })
 
   if not puzzle(grid, pleat_angle).accepts(answer) { panic("only a square grid has plain pleats") }

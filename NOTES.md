@@ -11,14 +11,18 @@
 8. The square tiling with no twist always gives me directions that I can fold by pleating one way and then the other.
 9. I never get a pleat under 0.5 mm across.
 10. Any twist or count of repeats that's suggested to me is accepted when I change just that.
+11. A sheet of up to 4 repeats, and the middle 4 repeats of a larger one, can always be stacked with the directions that are printed.
+12. I'm only told that layers would collide when no allowed directions stack the trial piece.
 
 ## Other rules
 - The sheet is 180 mm wide, to print on A4 or Letter. A hexagon is measured from corner to corner.
 - A pleat's width is the least distance between two of its opposite creases, before the sheet's edge cuts it. So that exactly 0.5 mm is accepted, a trillionth of a millimeter is allowed for rounding.
-- A refusal gives the first reason that applies: creases cross, a pleat is too narrow, or no directions work.
+- A refusal gives the first reason that applies: creases cross, a pleat is too narrow, no directions pass the local tests, or the layers would collide.
 - Lines get finer to leave bare paper in a narrow pleat, and a dense pattern's can be finer still. Where they meet, a valley's dashes lie on top of the mountain.
 - Mountains and valleys repeat after every two repeats of the tiling. A design that can't repeat is refused, even on a sheet so small that it leaves out the part that won't fold.
-- Every pleat folds back and forth, with a valley opposite each of its mountains. Where that leaves a choice, a side folds as most of its tile's have so far, starting with mountains on the largest tiles. The same options always give the same pattern.
+- Every pleat folds back and forth, with a valley opposite each of its mountains. Where that leaves a choice, a side folds as most of its tile's have so far, starting with mountains on the largest tiles. Those directions are kept if the trial piece stacks with them, and otherwise any that stack it will do. The same tiling, shrink and twist always give the same directions.
+- The trial piece has the design's tiling, shrink and twist, with 4 repeats on a square sheet, whatever repeats and sheet were asked for. The 0.5 mm limit doesn't apply to it.
+- The piece stacks if each crease folds its own way, no facet passes through a fold, folds along the same line never interlock, and the layers over any one spot have an order. Touching isn't colliding, and an overlap under 0.001 mm deep may count as touching.
 - A repeat is the longer of the tiling's two steps, so 3.3.3.4.4 has nearly twice as many squares in a row as repeats.
 - A twist of 0 is allowed where it folds, and gives plain box pleats. The square tiling is then pleated along its upright lines first, with a mountain on the right and the top of each tile. Any other twist, however slight, gets its directions from the search.
 - `list` and refusals suggest whole degrees, though `fold` takes fractions. `list` assumes the default repeats.

@@ -1,5 +1,5 @@
 // The crease pattern: as much of the endless tessellation as fits on the sheet, in millimeters.
-import ./plane { Point, Polygon, Segment }
+import ./plane { Bounds, Point, Polygon, Segment }
 import ./pleats { Folds }
 import ./repeat { Repeat, Spot, lowest_corner, ring }
 import ./twist { Twist }
@@ -17,6 +17,13 @@ pub data Pattern {
   // How the facet at the origin is scaled and turned, as a complex factor.
   middle_factor: Point,
 }
+
+// The part of a crease that's on the sheet, and the indexes of the facets on either side of it.
+// `crease` says which of the repeat's creases it's a copy of, as the search numbers them.
+pub data Seam { line: Segment, crease: Size, pleat: Size, polygon: Size }
+
+// A pattern's facets and how they're joined, before its creases have any directions.
+pub data Patch { sheet: Polygon, facets: List<Polygon>, seams: List<Seam> }
 
 // `scale` is the length of a tile's side before it shrinks.
 pub data Layout { repeat: Repeat, twist: Twist, scale: F64 }
@@ -46,6 +53,56 @@ pub fn Layout.pattern(self, folds: [Folds], sheet: [Point]) -> Pattern {
   }
 
   pattern
+}
+
+pub fn Layout.patch(self, sheet: [Point]) -> Patch {
+  var facets = List<Polygon>(), left_of = Map<(Spot, Spot), Size>()
+  for spots in @facets_near(sheet) {
+    facet = spots.map(at => @vertex(at))
+    if plane.clip(facet, sheet).is_empty() { continue }
+    for i, from in spots { left_of[(from, spots[(i + 1) % spots.size])] = facets.size }
+    facets.push(facet)
+  }
+
+  // Going from the corner that owns it, a side has its tile on the left, and an end has its pleat.
+  var seams = List<Seam>()
+  for (from, to), left in left_of {
+    is_side = to == @repeat.around_tile(from)
+    if not is_side and to != @repeat.across_side(from) { continue }
+    right = left_of.get((to, from)) else continue
+    line = on_sheet(@line(from, to), sheet) else continue
+    seams.push(
+      if is_side {
+        Seam { line, crease: pleats.side_crease(from.corner), pleat: right, polygon: left }
+      } else {
+        Seam { line, crease: pleats.end_crease(from.corner), pleat: left, polygon: right }
+      }
+    )
+  }
+
+  Patch { sheet, facets, seams }
+}
+
+// Every facet that's on the sheet, and a few that are just off it.
+fn Layout.facets_near(self, sheet: [Point]) -> List<List<Spot>> {
+  (columns, rows) = @reach(sheet)
+  window = Bounds.around(sheet)
+  var near = List<List<Spot>>()
+  for corner in 0..@repeat.corners.size {
+    for facet in @facets_of(Spot { corner }) {
+      bounds = Bounds.around(facet.map(at => @vertex(at)))
+      for row in -rows..=rows {
+        for column in -columns..=columns {
+          shift = @repeat.cell.shift(column, row) * @scale
+          if window.meets(Bounds { low: bounds.low + shift, high: bounds.high + shift }) {
+            near.push(facet.map(at => Spot { ..at, column: at.column + column, row: at.row + row }))
+          }
+        }
+      }
+    }
+  }
+
+  near
 }
 
 // The least distance between two opposite creases of a pleat.
@@ -109,11 +166,13 @@ fn Layout.facets_of(self, spot: Spot) -> List<List<Spot>> {
 }
 
 // A crease that only runs along the edge, or touches it, folds nothing and is left out.
+fn on_sheet(whole: Segment, sheet: [Point]) -> Segment? {
+  line = try whole.clip(sheet)
+  if plane.depth(sheet, line.middle()) > edge_tolerance / 2.0 { line } else { none }
+}
+
 fn Pattern.add_crease(edit self, whole: Segment, direction: Direction) {
-  line = whole.clip(@sheet) else return
-  if plane.depth(@sheet, line.middle()) > edge_tolerance / 2.0 {
-    @creases.push(Crease { line, direction })
-  }
+  if on_sheet(whole, @sheet) is some(line) { @creases.push(Crease { line, direction }) }
 }
 
 fn Pattern.add_facet(edit self, take facet: Polygon) {

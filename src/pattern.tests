@@ -32,3 +32,23 @@ test "no two creases cross, even just short of the limit" {
     sample(each(Tiling.all), :square, turn: each(53.1, -53.1)).creases.map(crease => crease.line)
   expect not lines.any(a => lines.any(b => straddles(a, b) and straddles(b, a)))
 }
+
+test "a patch has a seam for each of the pattern's creases, between the facets beside it" {
+  (scale, turn) = each((45.0, 30.0), (60.0, -45.0))
+  twist = Twist.of(40.0, turn) else panic("it crosses")
+  layout = Layout { repeat: Repeat(each(Tiling.all)), twist, scale }
+  folds = pleats.choose(layout.repeat, twist.pleat_angle) else panic("it doesn't fold")
+  sheet = Shape.square.outline()
+  (pattern, patch) = (layout.pattern(folds, sheet), layout.patch(sheet))
+
+  expect patch.seams.size == pattern.creases.size
+  for seam in patch.seams {
+    fold = folds[seam.crease / 2]
+    direction = if seam.crease % 2 == 0 { fold.side } else { fold.end }
+    expect pattern.creases.has(Crease { line: seam.line, direction })
+    expect patch.facets[seam.pleat].size == 4 and seam.pleat != seam.polygon
+    for facet in [seam.pleat, seam.polygon] {
+      expect plane.depth(patch.facets[facet], seam.line.middle()).abs() < 1e-9
+    }
+  }
+}

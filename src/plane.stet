@@ -110,3 +110,10 @@ pub fn Bounds.around(points: [Point]) -> Bounds {
 
 pub fn Bounds.extent(self) -> Point { @high - @low }
 pub fn Bounds.center(self) -> Point { @low.mix(@high, 0.5) }
+
+pub fn Bounds.meets(self, other: Bounds) -> Bool {
+  @low.x <= other.high.x
+    and other.low.x <= @high.x
+    and @low.y <= other.high.y
+    and other.low.y <= @high.y
+}

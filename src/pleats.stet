@@ -78,8 +78,8 @@ fn angles_at(sides: Sides, pleat_angle: Angle) -> Angles {
   [half_turn - outside, half_turn - pleat_angle, outside, pleat_angle]
 }
 
-fn side_crease(corner: Size) -> Size { 2 * corner }
-fn end_crease(corner: Size) -> Size { 2 * corner + 1 }
+pub fn side_crease(corner: Size) -> Size { 2 * corner }
+pub fn end_crease(corner: Size) -> Size { 2 * corner + 1 }
 
 // The same directions, numbered as the search has them.
 spec fn as_answer(folds: [Folds]) -> [Direction] {

@@ -8,12 +8,12 @@ import ./plane { Point, PointKey, Polygon, Segment, key, origin }
 pub data Piece { flat: Polygon, folded: Polygon }
 
 // A rigid motion, which may turn the paper over. It's given by where the origin and the axes go.
-data Motion { origin: Point, x_axis: Point, y_axis: Point }
+pub data Motion { origin: Point, x_axis: Point, y_axis: Point }
 
 const unmoved = Motion { origin, x_axis: vec2(1.0, 0.0), y_axis: vec2(0.0, 1.0) }
 
 fn Motion.turn(self, step: Point) -> Point { @x_axis * step.x + @y_axis * step.y }
-fn Motion.apply(self, point: Point) -> Point { @origin + @turn(point) }
+pub fn Motion.apply(self, point: Point) -> Point { @origin + @turn(point) }
 
 // The motion of the facet beyond a crease: it's reflected in the crease, and then moves as this
 // does.
@@ -41,7 +41,7 @@ pub fn fold(pattern: Pattern) -> List<Piece> {
 }
 
 // The middle facet stays still, and the rest are reached from it, a crease at a time.
-fn reflections(facets: [Polygon]) -> List<Motion> {
+pub fn reflections(facets: [Polygon]) -> List<Motion> {
   var left_of = Map<(PointKey, PointKey), Size>()
   for facet, corners in facets {
     for side in plane.sides(corners) { left_of[(key(side.from), key(side.to))] = facet }

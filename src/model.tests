@@ -71,7 +71,7 @@ const held = vec2(0.00113, 0.00071)
 
 // Moves points as the paper at `spot` moves, by reflecting them in each crease on the straight way
 // from there to the middle.
-fn folded_with(all: [Crease], spot: Point, points: [Point]) -> Polygon {
+pub fn folded_with(all: [Crease], spot: Point, points: [Point]) -> Polygon {
   way = Segment { from: spot, to: held }
   crossed = all.map(crease => crease.line).filter(line => {
     way.offset(line.from) * way.offset(line.to) < 0.0

@@ -61,7 +61,7 @@ pub fn plain(grid: Repeat, pleat_angle: Angle) -> List<Folds> {
   as_folds(answer)
 }
 
-fn as_folds(answer: [Direction]) -> List<Folds> {
+pub fn as_folds(answer: [Direction]) -> List<Folds> {
   List.filled_by(answer.size / 2, corner => Folds {
     side: answer[side_crease(corner)],
     end: answer[end_crease(corner)],
@@ -96,7 +96,7 @@ spec fn is_junction_at(repeat: Repeat, pleat_angle: Angle, index: Int, junction:
     and junction.creases[3] == 2 * index + 1
 }
 
-fn puzzle(repeat: Repeat, pleat_angle: Angle) -> Puzzle {
+pub fn puzzle(repeat: Repeat, pleat_angle: Angle) -> Puzzle {
   claim result.creases.size == 2 * repeat.corners.size
   claim every crease in result.creases { crease.opposite is none }
   claim result.junctions.size == repeat.corners.size

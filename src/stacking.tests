@@ -1,0 +1,82 @@
+import random
+import ./pattern { Layout }
+import ./pleats { Folds }
+import ./repeat { Repeat }
+import ./sheet { Shape }
+import ./stack_model
+import ./tiling { Tiling }
+import ./twist { Shrink, Turn, Twist }
+import ./vertex { all_directions, folds_flat }
+
+fn laid_out(tiling: Tiling, shrink: Shrink, turn: Turn, repeats: F64) -> Layout {
+  cell = tiling.cell()
+  Layout {
+    repeat: Repeat(tiling),
+    twist: Twist.of(shrink, turn) else panic("it crosses"),
+    scale: 180.0 / repeats / max(cell.across.length(), cell.up.length()),
+  }
+}
+
+// Whether the square sheet stacks. The model has to agree.
+fn stacks(layout: Layout, folds: [Folds]) -> Bool {
+  sheet = Shape.square.outline()
+  directions = folds.flat_map(fold => [fold.side, fold.end][..])
+  rules = Rules.of(Pile(layout.patch(sheet)), directions.size)
+  answer = rules?.allow(directions) == true
+  expect answer == stack_model.stacks(layout.pattern(folds, sheet))
+  answer
+}
+
+fn searched(layout: Layout) -> List<Folds> {
+  pleats.choose(layout.repeat, layout.twist.pleat_angle) else panic("it doesn't fold")
+}
+
+test "the local tests pass some directions that stack, and some that collide" {
+  (tiling, shrink, turn, does_stack) = each(
+    (Tiling.square, 40.0, 30.0, true),
+    (Tiling.hexagon, 40.0, 30.0, true),
+    (Tiling.square, 40.0, 15.0, false),
+    (Tiling.square, 40.0, 0.001, false),
+    (Tiling.triangle, 50.0, 25.0, false),
+    (Tiling.trihexagonal, 70.0, -35.0, false),
+    (Tiling.truncated_square, 40.0, 17.0, false),
+  )
+
+  layout = laid_out(tiling, shrink, turn, 4.0)
+  expect stacks(layout, searched(layout)) == does_stack
+}
+
+// With a shrink of 50 no layer spans a fold, so only folds that interlock can rule anything out.
+test "plain pleats stack, and the search's directions for the same lines don't" {
+  layout = laid_out(:square, each(20.0, 50.0, 70.0), 0.0, 3.0)
+  expect stacks(layout, pleats.plain(layout.repeat, layout.twist.pleat_angle))
+  expect not stacks(layout, searched(layout))
+}
+
+// Directions that pass the local tests, though their pleats needn't fold back and forth.
+fn scrambled(layout: Layout, edit rng: random.Rng) -> List<Folds> {
+  corners = layout.repeat.corners
+  var clauses = List<Clause>()
+  for junction in pleats.puzzle(layout.repeat, layout.twist.pleat_angle).junctions {
+    for way in all_directions.filter(way => not folds_flat(junction.angles, way)) {
+      clauses.push(List.filled_by(4, i => Literal {
+        variable: junction.creases[i],
+        value: way[i] == :valley,
+      }))
+    }
+  }
+
+  values = solver.solve(clauses, List.filled_by(2 * corners.size, _ => rng.below(2) == 0))
+    else panic("it doesn't fold")
+  pleats.as_folds(values.map(value => if value { Direction.mountain } else { Direction.valley }))
+}
+
+// Small pieces, so that many of them stack. Those with no twist have folds along the same line.
+test "any directions stack just when the model says" (seed: u64) {
+  var rng = random.new(seed)
+  tiling = [Tiling.square, Tiling.square, Tiling.truncated_square][rng.below(3)]
+  shrink = F64(10 * (3 + rng.below(6)))
+  turn = if rng.below(2) == 0 { 0.0 } else { 80.0 * rng.float() - 40.0 }
+  layout = laid_out(tiling, shrink, turn, 1.0 + 1.5 * rng.float())
+  _ = stacks(layout, scrambled(layout, edit rng))
+}

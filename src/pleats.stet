@@ -61,6 +61,15 @@ pub fn plain(grid: Repeat, pleat_angle: Angle) -> List<Folds> {
   as_folds(answer)
 }
 
+// The local tests, and the rule that every pleat folds back and forth.
+pub fn zigzag_puzzle(repeat: Repeat, pleat_angle: Angle) -> Puzzle {
+  with_zigzags(puzzle(repeat, pleat_angle), repeat)
+}
+
+pub fn as_directions(folds: [Folds]) -> List<Direction> {
+  List.filled_by(2 * folds.size, i => if i % 2 == 0 { folds[i / 2].side } else { folds[i / 2].end })
+}
+
 pub fn as_folds(answer: [Direction]) -> List<Folds> {
   List.filled_by(answer.size / 2, corner => Folds {
     side: answer[side_crease(corner)],

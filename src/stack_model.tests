@@ -1,8 +1,10 @@
 // A slow, plain account of stacking, from NOTES.md. It takes a pattern's facets and creases, and
 // shares plane geometry and the solver with the program, but no folding, measuring or rules.
+import ./design { Design }
 import ./model
 import ./pattern { Pattern }
 import ./plane { Bounds, Point, Polygon, Segment }
+import ./samples
 import ./solver { Clause, Literal }
 
 // Anything shallower than this is only touching.
@@ -15,13 +17,85 @@ data Layer { outline: Polygon, is_face_up: Bool }
 data Fold { up: Size, down: Size, line: Segment, crease: Size }
 
 // The first variables say which of the pattern's creases are mountains. `pairs` has the rest.
-data Stack { layers: List<Layer?>, folds: List<Fold>, pairs: Map<(Size, Size), Literal>, variables: Size }
+data Stack {
+  layers: List<Layer?>,
+  folds: List<Fold>,
+  pairs: Map<(Size, Size), Literal>,
+  variables: Size,
+}
 
 // Whether the whole sheet stacks, with the directions that it has.
 pub fn stacks(pattern: Pattern) -> Bool {
   Stack(pattern).is_possible(List.filled_by(pattern.creases.size, variable => {
     [Literal { variable, value: pattern.creases[variable].direction == :mountain }]
   }))
+}
+
+// The design's lines with that many repeats on a square sheet, and the search's directions.
+pub fn piece(design: Design, repeats: Int) -> Pattern {
+  samples.sample(design.tiling, :square, scale(design, repeats), design.shrink, design.turn)
+}
+
+fn scale(design: Design, repeats: Int) -> F64 {
+  cell = design.tiling.cell()
+  180.0 / F64(repeats) / max(cell.across.length(), cell.up.length())
+}
+
+// Whether any allowed directions stack the trial piece. If its middle can't be stacked then nor can
+// the whole, which is quicker to find out when it's thick.
+pub fn can_stack(design: Design) -> Bool {
+  [2, 4].all(repeats => {
+    pattern = piece(design, repeats)
+    Stack(pattern).is_possible(allowed(pattern, design, repeats))
+  })
+}
+
+// Whether the pattern's own directions repeat, and fold every pleat back and forth.
+pub fn is_allowed(pattern: Pattern, design: Design) -> Bool {
+  allowed(pattern, design, design.repeats).all(clause => clause.any(literal => {
+    literal.value == (pattern.creases[literal.variable].direction == :mountain)
+  }))
+}
+
+// Creases that are two repeats apart fold the same way, and a pleat's opposite sides don't. There's
+// no need for the local tests, since a vertex that failed them couldn't be stacked.
+fn allowed(pattern: Pattern, design: Design, repeats: Int) -> List<Clause> {
+  cell = design.tiling.cell()
+  (across, up) = (cell.across, cell.up)
+  area = across.cross(up) * 2.0 * scale(design, repeats)
+  layers = model.layers(pattern)
+
+  var clauses = List<Clause>(), firsts = List<(Point, Size)>(), of_pleat = Map<(Size, Size), Size>()
+  for crease, (a, b) in facets_beside(pattern) {
+    pleat = if plane.area(layers[a] else continue) < 0.0 { a } else { b }
+    sides = plane.sides(pattern.facets[pleat])
+    at = sides.find_min_by(side => side.offset(pattern.creases[crease].line.middle()).abs())
+      else panic("a pleat has sides")
+    of_pleat[(pleat, at)] = crease
+    if of_pleat.get((pleat, (at + 2) % 4)) is some(other) {
+      clauses.append(related(crease, other, false))
+    }
+
+    middle = sides[at].middle()
+    match firsts.first_where(((first, _)) => {
+      is_whole((middle - first).cross(up) / area)
+        and is_whole((middle - first).cross(across) / area)
+    }) {
+      some((_, other)) => clauses.append(related(crease, other, true))
+      none => firsts.push((middle, crease))
+    }
+  }
+
+  clauses
+}
+
+fn is_whole(number: F64) -> Bool { (number - number.round()).abs() < 1e-9 }
+
+fn related(a: Size, b: Size, are_same: Bool) -> List<Clause> {
+  [true, false].map(value => [
+    Literal { variable: a, value },
+    Literal { variable: b, value: value != are_same },
+  ])
 }
 
 fn Stack.new(pattern: Pattern) -> Stack {
@@ -123,10 +197,11 @@ fn Stack.fold_rules(self) -> List<Clause> {
     clauses.extend([[mountain.negated(), behind], [mountain, behind.negated()]])
 
     for layer in neighbors[fold.up] {
-      (some(over_up), some(over_down)) = (@above(layer, fold.up), @above(layer, fold.down))
-        else continue
+      (some(over_up), some(over_down)) =
+        (@above(layer, fold.up), @above(layer, fold.down)) else continue
       outline = outline_of(@layers, layer)
-      if fold.line.clip(outline) is some(part) and plane.depth(outline, part.middle()) > least_depth {
+      if fold.line.clip(outline) is some(part)
+          and plane.depth(outline, part.middle()) > least_depth {
         clauses.extend([[over_up, over_down.negated()], [over_up.negated(), over_down]])
       }
 

@@ -2,8 +2,9 @@
 // of each two overlapping layers is above the other.
 import ./pattern { Seam }
 import ./pile { Pile, run_together }
+import ./search { Puzzle }
 import ./solver { Clause, Literal }
-import ./vertex { Direction }
+import ./vertex { Direction, all_directions, folds_flat }
 
 // The pile stacks just when the clauses can be met. `mountains` has a literal for each of the
 // repeat's creases, which is true if it's a mountain.
@@ -25,6 +26,45 @@ pub fn Rules.allow(self, directions: [Direction]) -> Bool {
   given: List<Clause> =
     List.filled_by(directions.size, crease => [@folds(crease, directions[crease])])
   solver.solve(given + @clauses, List.filled(@variables, true)) is not none
+}
+
+// Returns directions that solve the puzzle and stack the pile, or none if there are none. Each
+// crease is tried first with the direction that it has in `preferred`.
+pub fn Rules.solve(self, puzzle: Puzzle, preferred: [Direction]) -> List<Direction>? {
+  var guesses = List.filled(@variables, true)
+  for crease, direction in reverse preferred {
+    guess = @folds(crease, direction)
+    guesses[guess.variable] = guess.value
+  }
+
+  values = try solver.solve(@clauses_of(puzzle) + @clauses, guesses)
+  answer = @mountains.map(mountain => {
+    if values[mountain.variable] == mountain.value { Direction.mountain } else { Direction.valley }
+  })
+
+  if not puzzle.accepts(answer) { panic("the clauses left out a rule of the puzzle") }
+  answer
+}
+
+// Each clause rules out one way to break a rule of the puzzle.
+fn Rules.clauses_of(self, puzzle: Puzzle) -> List<Clause> {
+  var clauses = List<Clause>()
+  for junction in puzzle.junctions {
+    for way in all_directions {
+      if not folds_flat(junction.angles, way) {
+        clauses.push(List.filled_by(4, i => @folds(junction.creases[i], way[i].opposite())))
+      }
+    }
+  }
+
+  for index, crease in puzzle.creases {
+    other = crease.opposite else continue
+    for direction in Direction.all {
+      clauses.push([@folds(index, direction), @folds(other, direction)])
+    }
+  }
+
+  clauses
 }
 
 // Says that the crease has that direction.

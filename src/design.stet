@@ -5,6 +5,7 @@ import ./pleats { Folds }
 import ./repeat { Repeat }
 import ./sheet { Shape }
 import ./tiling { Tiling }
+import ./trial
 import ./twist { Shrink, Turn, Twist }
 
 // How many times the tiling repeats across the sheet.
@@ -12,7 +13,7 @@ pub type Repeats = Int where it >= 1, "has to be at least 1"
 
 pub data Design { tiling: Tiling, shrink: Shrink, turn: Turn, repeats: Repeats, shape: Shape }
 
-pub type Refusal = creases_cross | creases_merge | no_directions
+pub type Refusal = creases_cross | creases_merge | no_directions | layers_collide
 
 // Nobody can fold a pleat that's narrower than this, in millimeters.
 pub const least_gap = 0.5
@@ -62,15 +63,27 @@ pub fn Design.pattern(self) -> Pattern {
 
 // Everything that can refuse a design is here, and none of it takes longer for more repeats.
 fn Design.plan(self) -> (Layout, List<Folds>) {
+  layout = @layout()
+  (layout, @folds(layout))
+}
+
+fn Design.layout(self) -> Layout {
   twist = Twist.of(@shrink, @turn) else fail Refusal.creases_cross
   layout = Layout { repeat: Repeat(@tiling), twist, scale: @scale() }
   if layout.narrowest_pleat() < least_gap - gap_rounding { fail Refusal.creases_merge }
-  if @tiling == :square and @turn == 0.0 {
-    return (layout, pleats.plain(layout.repeat, twist.pleat_angle))
+  layout
+}
+
+// These are the same whatever the repeats and the sheet.
+fn Design.folds(self, layout: Layout) -> List<Folds> {
+  usual = if @tiling == :square and @turn == 0.0 {
+    pleats.plain(layout.repeat, layout.twist.pleat_angle)
+  } else {
+    pleats.choose(layout.repeat, layout.twist.pleat_angle) else fail Refusal.no_directions
   }
 
-  folds = pleats.choose(layout.repeat, twist.pleat_angle) else fail Refusal.no_directions
-  (layout, folds)
+  piece = Layout { ..layout, scale: Design { ..self, repeats: trial.repeats }.scale() }
+  trial.choose(piece, usual) else fail Refusal.layers_collide
 }
 
 fn Design.is_accepted(self) -> Bool {
@@ -98,11 +111,12 @@ pub fn Design.fewer_repeats(self) -> Repeats? {
 
   var most: Repeats? = none
   for repeats in 1..@repeats {
-    if not (Design { ..self, repeats }).is_accepted() { break }
+    _ = Design { ..self, repeats }.layout() catch Refusal(_) { break }
     most = repeats
   }
 
-  most
+  // The directions don't depend on the count, so they only need trying once.
+  if (Design { ..self, repeats: try most }).is_accepted() { most } else { none }
 }
 
 fn Design.scale(self) -> F64 {

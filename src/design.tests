@@ -6,6 +6,7 @@ import ./pattern { Crease }
 import ./pictures { elements }
 import ./plane { Segment }
 import ./samples { accepted_design, any_design }
+import ./stack_model
 
 const usual = Design { tiling: :hexagon, shrink: 40.0, turn: 30.0, repeats: 2, shape: :square }
 
@@ -13,6 +14,7 @@ test "each kind of refusal" {
   expect Design { ..usual, turn: 54.0 }.pattern() fails :creases_cross
   expect Design { ..usual, turn: 5.0 }.pattern() fails :no_directions
   expect Design { ..usual, turn: 53.13 }.pattern() fails :creases_merge
+  expect Design { ..usual, tiling: :truncated_square, turn: 17.0 }.pattern() fails :layers_collide
 }
 
 test "extreme numbers are refused before any work is done" {
@@ -68,34 +70,51 @@ fn Design.refusal(self) -> Refusal? {
   none
 }
 
+// The same, without laying out the sheet.
+fn Design.plan_refusal(self) -> Refusal? {
+  _ = @plan() catch refusal { return refusal }
+  none
+}
+
 test "a design is refused just when the plain model says, and for its reason" (seed: u64) {
+  set_time_limit(120s)
   design = any_design(seed)
-  expect design.refusal() == model.refusal(design)
+  expect design.refusal() == stack_model.refusal(design)
 }
 
 test "the repeats that are accepted end just where the model's pleats get too narrow" (seed: u64) {
   var design = accepted_design(seed)
-  while model.refusal(design) is none { design.repeats += 1 }
+  while model.local_refusal(design) is none { design.repeats += 1 }
   expect design.plan() fails :creases_merge
   expect Design { ..design, repeats: design.repeats - 1 }.is_accepted()
 }
 
+// The model of stacking is too slow to ask about every twist, so it's asked where a range begins.
 test "the repeats and twists that are suggested are just those that the model accepts" (seed: u64) {
+  set_time_limit(120s)
   var design = any_design(seed)
   design.repeats *= 1 + Int(seed % 40)
 
   var most: Repeats? = none
   for repeats in 1..design.repeats {
-    if model.refusal(Design { ..design, repeats }) is none { most = repeats }
+    if model.local_refusal(Design { ..design, repeats }) is none { most = repeats }
   }
 
+  if most is not none and not stack_model.can_stack(design) { most = none }
   expect design.fewer_repeats() == most
 
   turns = design.working_turns()
   for degrees in -90..=90 {
     turned = Design { ..design, turn: F64(degrees) }
     is_suggested = turns is some((low, high)) and low <= degrees.abs() <= high
-    expect is_suggested == (model.refusal(turned) is none) and is_suggested == turned.is_accepted()
+    refusal = turned.plan_refusal()
+    expect is_suggested == (refusal is none)
+    expect model.local_refusal(turned) == if refusal == :layers_collide { none } else { refusal }
+  }
+
+  if turns is some((low, _)) {
+    expect stack_model.refusal(Design { ..design, turn: F64(low) }) is none
+    expect low == 0 or stack_model.refusal(Design { ..design, turn: F64(low - 1) }) is not none
   }
 }
 
@@ -212,20 +231,69 @@ test "the square tiling with no twist is pleated one way and then the other" (se
   }
 
   pattern = design.pattern() catch refusal {
-    expect refusal == model.refusal(design)
+    expect refusal == model.local_refusal(design)
     return
   }
 
   expect model.is_pleated_both_ways(pictures.creases(elements(crease_view.draw("", pattern))))
 }
 
-test "every other design has the directions that the search finds" {
-  (tiling, turn) = each(
-    (Tiling.square, 1e-9),
-    (Tiling.square, -1.0),
-    (Tiling.truncated_square, 0.0),
-    (Tiling.truncated_trihexagonal, 0.0),
+test "every other design starts from the directions that the search finds" {
+  (tiling, shrink, turn) = each(
+    (Tiling.square, 40.0, 1e-9),
+    (Tiling.square, 40.0, -1.0),
+    (Tiling.truncated_square, 10.0, 0.0),
+    (Tiling.truncated_trihexagonal, 10.0, 0.0),
   )
-  (layout, folds) = Design { ..usual, tiling, turn }.plan()
-  expect folds == pleats.choose(layout.repeat, layout.twist.pleat_angle)
+  (layout, folds) = Design { ..usual, tiling, shrink, turn, repeats: 4 }.plan()
+  found = pleats.choose(layout.repeat, layout.twist.pleat_angle) else panic("it doesn't fold")
+  expect folds == trial.choose(layout, found)
+}
+
+test "plain pleats are kept, at any shrink" {
+  (layout, folds) =
+    Design { ..usual, tiling: :square, shrink: F64(5 * each(1..20)), turn: 0.0 }.plan()
+  expect folds == pleats.plain(layout.repeat, layout.twist.pleat_angle)
+}
+
+// One repeat has pleats over 0.5 mm across, where the trial piece's are under that.
+test "the trial piece's pleats may be too narrow to fold" {
+  design = Design { ..usual, tiling: :square, turn: 52.7, repeats: 1 }
+  expect design.is_accepted() and Design { ..design, repeats: 4 }.refusal() == :creases_merge
+}
+
+test "the directions are the same whatever the repeats and the sheet" (seed: u64) {
+  design = accepted_design(seed)
+  other = Design { ..design, repeats: design.repeats + Int(seed % 9), shape: each(Shape.all) }
+  (_, folds) = other.plan() catch :creases_merge { return }
+  expect folds == Design { ..design, repeats: 1 }.plan().1
+}
+
+test "a small sheet stacks with the directions that are printed" (seed: u64) {
+  set_time_limit(120s)
+  design = accepted_design(seed)
+  pattern = design.pattern()
+  creases = pictures.creases(elements(crease_view.draw("", pattern)))
+  expect stack_model.stacks(pattern) and stack_model.is_allowed(pattern, design)
+  expect pattern.creases.all(crease => creases.any(drawn => {
+    drawn.direction == crease.direction and is_same_line(drawn.line, crease.line)
+  }))
+}
+
+test "so do the middle 4 repeats of a larger sheet" {
+  (tiling, shrink, turn) = each(
+    (Tiling.triangle, 50.0, 25.0),
+    (Tiling.square, 40.0, 15.0),
+    (Tiling.trihexagonal, 70.0, -35.0),
+  )
+
+  pattern = Design { tiling, shrink, turn, repeats: 7, shape: tiling.sheet }.pattern()
+  sheet = Shape.square.outline().map(corner => corner * (4.0 / 7.0))
+  creases =
+    pattern.creases.filter_map(crease => Crease { ..crease, line: try crease.line.clip(sheet) })
+  expect stack_model.stacks(Pattern {
+    ..pattern,
+    sheet,
+    creases: creases.filter(crease => plane.depth(sheet, crease.line.middle()) > 1e-6),
+  })
 }

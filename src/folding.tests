@@ -104,10 +104,10 @@ test "every tiling's rows hang level at the usual number of repeats" {
 
 // For each two corners that are one repeat apart, how far the second folds from the ray that leaves
 // the first in the same direction as on the sheet.
-fn row_errors(design: Design) -> List<F64> {
+fn row_errors(design: Design, pattern: Pattern) -> List<F64> {
   cell = design.tiling.cell()
   scale = 180.0 / F64(design.repeats) / max(cell.across.length(), cell.up.length())
-  moves = corner_moves(design.pattern())
+  moves = corner_moves(pattern)
   var errors = List<F64>()
   for step in [cell.across * scale, cell.up * scale] {
     for first in moves {
@@ -122,17 +122,21 @@ fn row_errors(design: Design) -> List<F64> {
 }
 
 test "a mixed tiling that folds up small hangs level" {
-  errors = row_errors(Design {
-    tiling: :truncated_square,
-    shrink: 50.0,
-    turn: 1.0,
-    repeats: 2,
-    shape: :square,
-  })
+  design = Design { tiling: :snub_square, shrink: 50.0, turn: 16.0, repeats: 2, shape: :square }
+  errors = row_errors(design, design.pattern())
+  expect not errors.is_empty() and errors.all(error => error < 1e-6)
+}
 
+// This one is smaller still. Its layers would collide, so it's laid out directly.
+test "so does one that folds into a single stack" {
+  design = Design { tiling: :truncated_square, shrink: 50.0, turn: 1.0, repeats: 2, shape: :square }
+  scale = 90.0 / design.tiling.cell().across.length()
+  errors =
+    row_errors(design, sample(design.tiling, design.shape, scale, design.shrink, design.turn))
   expect not errors.is_empty() and errors.all(error => error < 1e-6)
 }
 
 test "the rows of any design hang exactly as they lie on the sheet" (seed: u64) {
-  expect row_errors(accepted_design(seed)).all(error => error < 1e-6)
+  design = accepted_design(seed)
+  expect row_errors(design, design.pattern()).all(error => error < 1e-6)
 }

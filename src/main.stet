@@ -157,6 +157,7 @@ fn explain(refusal: Refusal, design: Design) -> Text {
     :creases_cross => "at this shrink, creases cross once the twist reaches {limit}°"
     :creases_merge => "some creases would be less than {least_gap} mm apart"
     :no_directions => "no mountains and valleys pass the local folding tests at so small a twist"
+    :layers_collide => "the layers would collide at this shrink and twist"
   }
 
   var message: Text = match working_turns(design) {

@@ -14,7 +14,7 @@ test "a design is saved and summed up" with scenarios {
       == CommandResult {
         stdout: """
           square (4.4.4.4), shrink 80%, twist 30°
-          creases.svg: 8 mountains and 4 valleys, on a sheet 180 mm wide
+          creases.svg: 6 mountains and 6 valleys, on a sheet 180 mm wide
           backlit.svg: folds to 132 by 132 mm, up to 9 layers thick
           Locally foldable only: each vertex folds flat, but layers might still collide.
 
@@ -95,10 +95,10 @@ test "list suggests no twist whose pleats are too narrow" with scenarios {
       square                  4.4.4.4      0° to 51° either way
       hexagon                 6.6.6        13° to 50° either way
       trihexagonal            3.6.3.6      13° to 50° either way
-      truncated-square        4.8.8        0° to 49° either way
+      truncated-square        4.8.8        18° to 49° either way
       truncated-hexagonal     3.12.12      29° to 48° either way
       rhombitrihexagonal      3.4.6.4      13° to 49° either way
-      truncated-trihexagonal  4.6.12       0° to 47° either way
+      truncated-trihexagonal  4.6.12       20° to 47° either way
       snub-square             3.3.4.3.4    13° to 49° either way
       snub-hexagonal          3.3.3.3.6    13° to 48° either way
       elongated-triangular    3.3.3.4.4    13° to 49° either way
@@ -265,5 +265,72 @@ test "a folder is saved to however it's spelled, and whether or not it exists" w
     }
 
     expect_saved(Design { tiling: :square, shrink: 40.0, turn: 30.0, repeats: 5, shape: :square })
+  })
+}
+
+test "a design that needs other directions is summed up with those" with scenarios {
+  (options, title, counts, size) = each(
+    ("square -t 15 -r 4", "square (4.4.4.4), shrink 40%, twist 15°", "72 mountains and 72", 78),
+    (
+      "truncated-square -t 18",
+      "truncated-square (4.8.8), shrink 40%, twist 18°",
+      "332 mountains and 328",
+      80,
+    ),
+  )
+
+  with_tool(() => {
+    expect run_command("fold {options} -o out") == CommandResult {
+      stdout: """
+        {title}
+        creases.svg: {counts} valleys, on a sheet 180 mm wide
+        backlit.svg: folds to {size} by {size} mm, up to 17 layers thick
+        Locally foldable only: each vertex folds flat, but layers might still collide.
+
+        """,
+    }
+  })
+}
+
+test "a design whose layers would collide is refused, and never suggested" with scenarios {
+  collide = "the layers would collide at this shrink and twist."
+  (options, message) = each(
+    ("truncated-square -t 17", "{collide} Try a twist of 18° to 49° either way."),
+    ("truncated-trihexagonal -s 60 -t -20 -r 1", "{collide} Try a twist of 29° to 64° either way."),
+    ("truncated-trihexagonal -s 50 -t 0", "{collide} Try a twist of 25° to 52° either way."),
+    (
+      "truncated-square -t 10 -r 100",
+      "some creases would be less than 0.5 mm apart. Try a shrink nearer 50, or fewer repeats.",
+    ),
+    (
+      "truncated-square -t 60",
+      "at this shrink, creases cross once the twist reaches 53.13°. Try a twist of 18° to 49° either way.",
+    ),
+  )
+
+  with_tool(() => {
+    expect run_command("fold {options} -o out")
+      == CommandResult { exit_code: 1, stderr: "twistfold: {message}\n" }
+    expect read_file("out/creases.svg") is none and read_file("out/backlit.svg") is none
+  })
+}
+
+test "list suggests no twist whose layers would collide" with scenarios {
+  with_tool(() => {
+    expect run_command("list -s 60").stdout == """
+      tiling                  polygons     twists at shrink 60%
+      triangle                3.3.3.3.3.3  19° to 64° either way
+      square                  4.4.4.4      0° to 64° either way
+      hexagon                 6.6.6        19° to 63° either way
+      trihexagonal            3.6.3.6      19° to 62° either way
+      truncated-square        4.8.8        29° to 61° either way
+      truncated-hexagonal     3.12.12      40° to 59° either way
+      rhombitrihexagonal      3.4.6.4      19° to 61° either way
+      truncated-trihexagonal  4.6.12       29° to 57° either way
+      snub-square             3.3.4.3.4    19° to 62° either way
+      snub-hexagonal          3.3.3.3.6    19° to 61° either way
+      elongated-triangular    3.3.3.4.4    19° to 62° either way
+
+      """
   })
 }

@@ -51,7 +51,8 @@ pub fn creases(design: Design) -> List<Segment> {
     .filter_map(line => line.clip(sheet))
 }
 
-pub fn refusal(design: Design) -> Refusal? {
+// The first three reasons to refuse a design. src/stack_model.tests adds the last.
+pub fn local_refusal(design: Design) -> Refusal? {
   var narrowest = F64.infinity(), widest_angle = 0.0
   for pleat in pleats(design, 1) {
     side = (pleat[1] - pleat[0]).length()

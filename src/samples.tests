@@ -39,12 +39,27 @@ pub fn any_design(seed: u64) -> Design {
   draw_design(edit rng)
 }
 
-// The first design that the seed gives, of those that aren't refused.
+// The first design that the seed gives, of those that get as far as the trial.
+pub fn tried_design(seed: u64) -> Design {
+  var rng = random.new(seed)
+  draw_tried_design(edit rng)
+}
+
+// The first design that the seed gives, of those that aren't refused. The model of stacking is too
+// slow to ask for every test, so the program says which collide. src/trial.tests compares the two.
 pub fn accepted_design(seed: u64) -> Design {
   var rng = random.new(seed)
   loop {
+    design = draw_tried_design(edit rng)
+    _ = design.pattern() catch :layers_collide { continue }
+    return design
+  }
+}
+
+fn draw_tried_design(edit rng: random.Rng) -> Design {
+  loop {
     design = draw_design(edit rng)
-    if model.refusal(design) is none { return design }
+    if model.local_refusal(design) is none { return design }
   }
 }
 

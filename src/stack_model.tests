@@ -1,6 +1,6 @@
 // A slow, plain account of stacking, from NOTES.md. It takes a pattern's facets and creases, and
 // shares plane geometry and the solver with the program, but no folding, measuring or rules.
-import ./design { Design }
+import ./design { Design, Refusal }
 import ./model
 import ./pattern { Pattern }
 import ./plane { Bounds, Point, Polygon, Segment }
@@ -39,6 +39,11 @@ pub fn piece(design: Design, repeats: Int) -> Pattern {
 fn scale(design: Design, repeats: Int) -> F64 {
   cell = design.tiling.cell()
   180.0 / F64(repeats) / max(cell.across.length(), cell.up.length())
+}
+
+pub fn refusal(design: Design) -> Refusal? {
+  if model.local_refusal(design) is some(reason) { return reason }
+  if can_stack(design) { none } else { :layers_collide }
 }
 
 // Whether any allowed directions stack the trial piece. If its middle can't be stacked then nor can

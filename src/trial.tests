@@ -1,5 +1,4 @@
 import ./design { Design }
-import ./model
 import ./repeat { Repeat }
 import ./samples { any_design }
 import ./stack_model
@@ -37,6 +36,7 @@ test "directions are kept if they stack, and otherwise changed if any others do"
     (Tiling.square, 40.0, 30.0, Verdict.kept),
     (Tiling.triangle, 50.0, 25.0, Verdict.changed),
     (Tiling.square, 40.0, 15.0, Verdict.changed),
+    (Tiling.square, 80.0, 30.0, Verdict.changed),
     (Tiling.square, 40.0, 0.001, Verdict.changed),
     (Tiling.square, 50.0, 1.0, Verdict.changed),
     (Tiling.trihexagonal, 70.0, -35.0, Verdict.changed),
@@ -50,5 +50,5 @@ test "directions are kept if they stack, and otherwise changed if any others do"
 
 test "the model agrees about any design that passes the other tests" (seed: u64) {
   set_time_limit(120s)
-  _ = verdict(samples.accepted_design(seed))
+  _ = verdict(samples.tried_design(seed))
 }

@@ -29,5 +29,5 @@ expect_all_drawn() {
 }
 
 # The busiest tiling at its most repeats, and then the largest design of all.
-expect_all_drawn 154570 truncated-trihexagonal --shrink 42.3 --twist 0 --repeats 43
+expect_all_drawn 91044 truncated-trihexagonal --shrink 38 --twist 19.1 --repeats 33
 expect_all_drawn 259920 square --shrink 50 --twist 0 --repeats 180

@@ -1,4 +1,5 @@
 // Turns the folder's choices into a crease pattern, or says why they can't be folded.
+import parallel
 import ./inspection
 import ./pattern { Layout, Pattern }
 import ./pleats { Folds }
@@ -91,15 +92,43 @@ fn Design.is_accepted(self) -> Bool {
   true
 }
 
-// The least and the most whole degrees of twist that would be accepted, with the other choices as
-// they are. So would any twist between them, in either direction.
+// The ends of the longest run of whole degrees of twist that would be accepted in both directions,
+// with the other choices as they are. Each is tried, since nothing says that collisions leave no
+// gaps.
 pub fn Design.working_turns(self) -> (Int, Int)? {
-  var working = List<Int>()
-  for degrees in 0..90 {
-    if (Design { ..self, turn: F64(degrees) }).is_accepted() { working.push(degrees) }
+  claim if result is some((least, most)) {
+    least <= most
+      and every degrees in least..=most { 0 <= degrees < 90 and @works_either_way(degrees) }
   }
 
-  (try working.first(), try working.last())
+  longest_run(parallel.filled_by(90, degrees => @works_either_way(degrees)))
+}
+
+fn Design.works_either_way(self, degrees: Int) -> Bool {
+  require 0 <= degrees < 90
+
+  (Design { ..self, turn: F64(degrees) }).is_accepted()
+    and (Design { ..self, turn: F64(-degrees) }).is_accepted()
+}
+
+// The first and last index of the longest run of true items. The earlier wins a tie.
+fn longest_run(works: [Bool]) -> (Int, Int)? {
+  claim if result is some((first, last)) {
+    0 <= first <= last < works.size and every i in first..=last { works[i] }
+  }
+
+  claim (result is none) == not works.has(true)
+
+  var longest: (Int, Int)? = none, start = 0
+  for at, does_work in works {
+    if not does_work {
+      start = at + 1
+    } else if longest is not some((first, last)) or at - start > last - first {
+      longest = (start, at)
+    }
+  }
+
+  longest
 }
 
 // The most repeats below this design's that would be accepted, with the other choices as they are.

@@ -65,6 +65,11 @@ test "the twists that are suggested are just those that work, either way" {
   }
 }
 
+test "a suggested range never has a gap in it" {
+  expect longest_run([true, false, true, true, false, true, true]) == (2, 3)
+  expect longest_run([false, true]) == (1, 1) and longest_run([false, false]) is none
+}
+
 fn Design.refusal(self) -> Refusal? {
   _ = @pattern() catch refusal { return refusal }
   none

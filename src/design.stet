@@ -36,6 +36,17 @@ pub fn Design.pattern(self) -> Pattern {
     }
   }
 
+  // Nobody is told that the layers would collide when some allowed directions stack the trial
+  // piece.
+  claim if fails Refusal.layers_collide and Twist.of(@shrink, @turn) is some(twist) {
+    piece = Layout { repeat: Repeat(@tiling), twist, scale: Design { ..self, repeats: 4 }.scale() }
+    if trial.rules_for(piece) is some(rules) {
+      every folds: List<Folds> {
+        not (trial.are_allowed(piece, folds) and rules.permit(pleats.as_answer(folds)))
+      }
+    }
+  }
+
   // Creases merge just when a pleat is under 0.5 mm across, by more than rounding.
   claim if Twist.of(@shrink, @turn) is some(twist) {
     (fails Refusal.creases_merge)
@@ -46,6 +57,13 @@ pub fn Design.pattern(self) -> Pattern {
   // The directions that are laid out pass the local tests at every corner.
   claim before Layout.pattern(layout, folds, _) {
     pleats.fold_flat(layout.repeat, layout.twist.pleat_angle, folds)
+  }
+
+  // The directions that are laid out stack the trial piece.
+  claim before Layout.pattern(layout, folds, _) {
+    trial.rules_for(Layout { ..layout, scale: Design { ..self, repeats: 4 }.scale() })
+        is some(rules)
+      and rules.permit(pleats.as_answer(folds))
   }
 
   // What's laid out is the tiling and the twist that were asked for, on the sheet that was.

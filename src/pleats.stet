@@ -30,6 +30,15 @@ spec fn corner_folds_flat(repeat: Repeat, pleat_angle: Angle, folds: [Folds], in
   ])
 }
 
+// Whether every pleat has a valley opposite each of its mountains.
+pub spec fn zigzag(repeat: Repeat, folds: [Folds]) -> Bool {
+  every corner, near in folds {
+    folds.get(repeat.twin_corner(corner)) is some(far)
+      and near.side != far.side
+      and near.end != far.end
+  }
+}
+
 // Returns the folds of each of the repeat's corners, or none if no choice passes the local tests.
 pub fn choose(repeat: Repeat, pleat_angle: Angle) -> List<Folds>? {
   claim if result is some(folds) { fold_flat(repeat, pleat_angle, folds) }
@@ -63,10 +72,18 @@ pub fn plain(grid: Repeat, pleat_angle: Angle) -> List<Folds> {
 
 // The local tests, and the rule that every pleat folds back and forth.
 pub fn zigzag_puzzle(repeat: Repeat, pleat_angle: Angle) -> Puzzle {
+  claim result.creases.size == 2 * repeat.corners.size
+  claim every folds: List<Folds> {
+    result.is_solved_by(as_answer(folds))
+      == (fold_flat(repeat, pleat_angle, folds) and zigzag(repeat, folds))
+  }
+
   with_zigzags(puzzle(repeat, pleat_angle), repeat)
 }
 
 pub fn as_directions(folds: [Folds]) -> List<Direction> {
+  claim result == as_answer(folds)
+
   List.filled_by(2 * folds.size, i => if i % 2 == 0 { folds[i / 2].side } else { folds[i / 2].end })
 }
 
@@ -91,7 +108,7 @@ pub fn side_crease(corner: Size) -> Size { 2 * corner }
 pub fn end_crease(corner: Size) -> Size { 2 * corner + 1 }
 
 // The same directions, numbered as the search has them.
-spec fn as_answer(folds: [Folds]) -> [Direction] {
+pub spec fn as_answer(folds: [Folds]) -> [Direction] {
   range_list(0, 2 * folds.size)
     .map(i => if i % 2 == 0 { folds[i / 2].side } else { folds[i / 2].end })
 }
@@ -141,6 +158,12 @@ pub fn puzzle(repeat: Repeat, pleat_angle: Angle) -> Puzzle {
 // sides folded the same way would roll one of its neighbors through the other.
 fn with_zigzags(problem: Puzzle, repeat: Repeat) -> Puzzle {
   claim result.junctions == problem.junctions and result.creases.size == problem.creases.size
+  claim every corner in 0..repeat.corners.size {
+    result.creases[2 * corner].opposite is some(side)
+      and side == 2 * repeat.twin_corner(corner)
+      and result.creases[2 * corner + 1].opposite is some(end)
+      and end == 2 * repeat.twin_corner(corner) + 1
+  }
 
   var creases = problem.creases
   for corner in 0..repeat.corners.size {

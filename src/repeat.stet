@@ -82,9 +82,14 @@ pub fn Repeat.across_side(self, spot: Spot) -> Spot { @around_tile(@twin(spot)) 
 
 // The corner of the neighboring tile whose side is this one's, run the other way.
 pub fn Repeat.twin(self, spot: Spot) -> Spot {
+  claim result.corner == @twin_corner(spot.corner)
+
   twin = @twins[spot.corner]
   Spot { ..twin, column: spot.column + twin.column, row: spot.row + twin.row }
 }
+
+// The index of that corner, or -1 if there's none.
+pub spec fn Repeat.twin_corner(self, corner: Int) -> Int { @twins.get(corner)?.corner else -1 }
 
 // Lists the spots that `step` visits before it comes back to `start`.
 pub fn ring(start: Spot, step: fn(Spot) -> Spot) -> List<Spot> {

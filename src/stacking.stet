@@ -3,7 +3,7 @@
 import ./pattern { Seam }
 import ./pile { Pile, run_together }
 import ./search { Puzzle }
-import ./solver { Clause, Literal }
+import ./solver { Clause, Literal, is_true, meets_all }
 import ./vertex { Direction, all_directions, folds_flat }
 
 // The pile stacks just when the clauses can be met. `mountains` has a literal for each of the
@@ -22,7 +22,20 @@ pub fn Rules.of(pile: Pile, creases: Size) -> Rules? {
 }
 
 // Whether the pile stacks with these directions for the repeat's creases.
+pub spec fn Rules.permit(self, directions: [Direction]) -> Bool {
+  any values: List<Bool> { meets_all(values, @clauses) and @agree(values, directions) }
+}
+
+spec fn Rules.agree(self, values: [Bool], directions: [Direction]) -> Bool {
+  directions.size == @mountains.size and every i, mountain in @mountains {
+    is_true(mountain, values) == (directions[i] == :mountain)
+  }
+}
+
 pub fn Rules.allow(self, directions: [Direction]) -> Bool {
+  require directions.size == @mountains.size
+  claim result == @permit(directions)
+
   given: List<Clause> =
     List.filled_by(directions.size, crease => [@folds(crease, directions[crease])])
   solver.solve(given + @clauses, List.filled(@variables, true)) is not none
@@ -31,6 +44,11 @@ pub fn Rules.allow(self, directions: [Direction]) -> Bool {
 // Returns directions that solve the puzzle and stack the pile, or none if there are none. Each
 // crease is tried first with the direction that it has in `preferred`.
 pub fn Rules.solve(self, puzzle: Puzzle, preferred: [Direction]) -> List<Direction>? {
+  claim if result is some(answer) { puzzle.is_solved_by(answer) and @permit(answer) }
+  claim every answer: List<Direction> {
+    if puzzle.is_solved_by(answer) and @permit(answer) { result is not none }
+  }
+
   var guesses = List.filled(@variables, true)
   for crease, direction in reverse preferred {
     guess = @folds(crease, direction)
@@ -48,6 +66,10 @@ pub fn Rules.solve(self, puzzle: Puzzle, preferred: [Direction]) -> List<Directi
 
 // Each clause rules out one way to break a rule of the puzzle.
 fn Rules.clauses_of(self, puzzle: Puzzle) -> List<Clause> {
+  claim every answer: List<Direction>, values: List<Bool> {
+    if puzzle.is_solved_by(answer) and @agree(values, answer) { meets_all(values, result) }
+  }
+
   var clauses = List<Clause>()
   for junction in puzzle.junctions {
     for way in all_directions {

@@ -261,6 +261,12 @@ test "plain pleats are kept, at any shrink" {
   expect folds == pleats.plain(layout.repeat, layout.twist.pleat_angle)
 }
 
+// Here folds are neither quite along the same line nor clear of each other.
+test "a square twist is accepted however slight, even in a single stack" {
+  turn = each(1e-9, 1e-7, -1e-6, 3e-6, 1e-5, -1e-4, 1e-3)
+  expect Design { ..usual, tiling: :square, shrink: each(40.0, 50.0, 50.00001), turn }.is_accepted()
+}
+
 // One repeat has pleats over 0.5 mm across, where the trial piece's are under that.
 test "the trial piece's pleats may be too narrow to fold" {
   design = Design { ..usual, tiling: :square, turn: 52.7, repeats: 1 }

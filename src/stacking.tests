@@ -46,7 +46,6 @@ test "the local tests pass some directions that stack, and some that collide" {
   expect stacks(layout, searched(layout)) == does_stack
 }
 
-// With a shrink of 50 no layer spans a fold, so only folds that interlock can rule anything out.
 test "plain pleats stack, and the search's directions for the same lines don't" {
   layout = laid_out(:square, each(20.0, 50.0, 70.0), 0.0, 3.0)
   expect stacks(layout, pleats.plain(layout.repeat, layout.twist.pleat_angle))
@@ -72,11 +71,19 @@ fn scrambled(layout: Layout, edit rng: random.Rng) -> List<Folds> {
 }
 
 // Small pieces, so that many of them stack. Those with no twist have folds along the same line.
-test "any directions stack just when the model says" (seed: u64) {
+fn scrambled_piece_stacks(seed: u64) -> Bool {
   var rng = random.new(seed)
   tiling = [Tiling.square, Tiling.square, Tiling.truncated_square][rng.below(3)]
   shrink = F64(10 * (3 + rng.below(6)))
   turn = if rng.below(2) == 0 { 0.0 } else { 80.0 * rng.float() - 40.0 }
   layout = laid_out(tiling, shrink, turn, 1.0 + 1.5 * rng.float())
-  _ = stacks(layout, scrambled(layout, edit rng))
+  stacks(layout, scrambled(layout, edit rng))
+}
+
+test "any directions stack just when the model says" (seed: u64) {
+  _ = scrambled_piece_stacks(seed)
+}
+
+test "a piece can collide just because two of its folds would interlock" {
+  expect not scrambled_piece_stacks(15744)
 }

@@ -18,6 +18,15 @@ test "$code" -eq 1
 grep -q 'creases cross' message
 test ! -e refused
 
+# The thickest piles are settled in a second or less. The limit only catches a search that blows up.
+timeout 20 "$PROGRAM" list --shrink 50 > listed
+timeout 20 "$PROGRAM" fold square --shrink 50 --twist 1 --out thick > summary
+code=0
+timeout 20 "$PROGRAM" fold truncated-trihexagonal -s 50 -t 0 --out refused 2> message || code=$?
+test "$code" -eq 1
+grep -q 'the layers would collide' message
+test ! -e refused
+
 # Takes the number of creases that a design has, and then its options.
 expect_all_drawn() {
   creases=$1

@@ -22,10 +22,10 @@
 - Mountains and valleys repeat after every two repeats of the tiling. A design that can't repeat is refused, even on a sheet so small that it leaves out the part that won't fold.
 - Every pleat folds back and forth, with a valley opposite each of its mountains. Where that leaves a choice, a side folds as most of its tile's have so far, starting with mountains on the largest tiles. Those directions are kept if the trial piece stacks with them, and otherwise any that stack it will do. The same tiling, shrink and twist always give the same directions.
 - The trial piece has the design's tiling, shrink and twist, with 4 repeats on a square sheet, whatever repeats and sheet were asked for. The 0.5 mm limit doesn't apply to it.
-- The piece stacks if each crease folds its own way, no facet passes through a fold, folds along the same line never interlock, and the layers over any one spot have an order. Touching isn't colliding, and an overlap under 0.001 mm deep may count as touching.
+- The piece stacks if each crease folds its own way, no facet passes through a fold, folds along the same line never interlock, and the layers over any one spot have an order. Touching isn't colliding, and an overlap under 0.001 mm deep may count as touching. Today only about a millionth of a millimeter does.
 - A repeat is the longer of the tiling's two steps, so 3.3.3.4.4 has nearly twice as many squares in a row as repeats.
-- A twist of 0 is allowed where it folds, and gives plain box pleats. The square tiling is then pleated along its upright lines first, with a mountain on the right and the top of each tile. Any other twist, however slight, gets its directions from the search.
-- `list` and refusals suggest whole degrees, though `fold` takes fractions. `list` assumes the default repeats.
+- A twist of 0 is allowed where it folds, and gives plain box pleats. The square tiling is then pleated along its upright lines first, with a mountain on the right and the top of each tile. Any other twist, however slight, gets its directions from the search and the trial.
+- `list` and refusals suggest whole degrees, though `fold` takes fractions. `list` assumes the default repeats. If the twists that work in both directions ever have a gap, the longest run of them is suggested, or the lower of two that tie.
 - The backlit view is enlarged to fill its window, and turned so that its rows of repeats run as they do on the sheet. The folded size is measured that way up.
 - Thick designs are shown in thinner paper, so compare shades with a picture's own legend, which has up to twelve swatches. Past about 100 layers, all shades look alike.
 - The legend and the printed thickness come from counting layers along 2,000 lines, so they can miss a speck or a hairline. The shading misses nothing.

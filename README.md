@@ -1,11 +1,19 @@
 # twistfold
 
-Designs twist fold tessellations. It shrinks and turns the tiles of a tiling, joins them with pleats, and searches for mountains and valleys that pass the local folding tests. Then it saves two pictures:
+Designs twist fold tessellations. It shrinks and turns the tiles of a tiling, joins them with pleats, and searches for mountains and valleys that pass the local folding tests and keep a trial piece's layers from colliding. Then it saves two pictures:
 
 - **creases.svg**, to print and fold. Seen from the printed side, mountains are solid red and valleys are dashed blue.
 - **backlit.svg**, the folded paper against a window, darker where it has more layers.
 
-**A design is only locally foldable.** Each vertex folds flat, but layers might still collide, so try a small piece first.
+**A design is only locally foldable.** Each vertex folds flat, but layers might still collide, since a large sheet isn't tried whole.
+
+## What's tried
+Every design is tried on one piece: the same tiling, shrink and twist, with 4 repeats on a square sheet. The piece stacks if its folded facets can lie above and below one another so that each crease folds its own way, no facet passes through a fold, folds along the same line never interlock, and the layers over any one spot have an order. If it doesn't stack with the first directions that are found, `fold` looks for others that repeat after every two repeats and fold every pleat back and forth. If there are none, the design is refused.
+
+The directions don't depend on the repeats or the sheet, so a small practice sheet has the same ones as a large one. That covers a sheet of up to 4 repeats, and the middle 4 repeats of a larger one. These aren't tried:
+- The rest of a larger sheet.
+- Whether there's a way to move the paper from flat to folded.
+- The paper's thickness. Layers that touch don't collide, and an overlap under 0.001 mm deep may count as touching.
 
 ## Running it
 
@@ -26,9 +34,9 @@ Designs twist fold tessellations. It shrinks and turns the tiles of a tiling, jo
 
 The square tiling with a twist of 0 gives plain pleats. Pleat the sheet back and forth along all the upright lines, and then pleat that folded sheet along the level ones.
 
-Too large a twist makes creases cross, and for most tilings too small a twist leaves no mountains and valleys that work. Both are refused, with a range to try. So is a design with a pleat under 0.5 mm across, and if fewer repeats would be accepted, that refusal gives the most that would. The exit code is 1 for a refusal, 2 for a wrong option, 3 if a picture can't be saved and 101 if the summary can't be printed.
+Too large a twist makes creases cross, and for most tilings too small a twist leaves no mountains and valleys that pass the local tests, or none whose layers don't collide. These are refused, with a range to try. So is a design with a pleat under 0.5 mm across, and if fewer repeats would be accepted, that refusal gives the most that would. The exit code is 1 for a refusal, 2 for a wrong option, 3 if a picture can't be saved and 101 if the summary can't be printed.
 
-The pleats' width is the only limit on repeats. At the best shrink and twist it allows 180 of the square tiling, and from 37 to 117 of the others. Most designs take about a second or less, and up to about 70 MB, even at their most repeats. Those that fold into one thick stack, with a shrink near 50 and hardly any twist, are slower. The largest of all, `fold square -s 50 -t 0 -r 180`, has 259,920 creases, and takes about 25 seconds and 85 MB. Designs very near it take up to about 45 seconds and 130 MB.
+The pleats' width is the only limit on repeats. At the best shrink and twist it allows 180 of the square tiling, and from 33 to 117 of the others. Most designs take about a second or less, and up to about 70 MB, even at their most repeats. Those that fold into one thick stack, with a shrink near 50 and hardly any twist, are slower. The largest of all, `fold square -s 50 -t 0 -r 180`, has 259,920 creases, and takes about 25 seconds and 85 MB. Designs very near it take up to about 45 seconds and 130 MB. The trial adds about a tenth of a second at most. `list` tries every whole twist both ways, which takes up to about two seconds on one core and less on several. A refusal does that for one tiling.
 
 ## What's proved, and what isn't
 
@@ -36,6 +44,8 @@ Proved:
 - The vertex test passes exactly when mountains and valleys differ by two, alternating angles have equal sums, and no narrow angle is jammed between wider ones.
 - The four angles that are worked out for a tile's corner have equal alternating sums, and add up to a full turn. That the drawn creases meet at those angles is only tested.
 - A design is only refused for having no mountains and valleys when no repeating choice of them passes that test at every corner. Building the part that repeats, and working out the pleats' angle, are only tested.
+- A design is only refused for colliding when no allowed directions meet the stacking rules that were worked out for its trial piece. The first directions are kept whenever they meet those rules, and any others pass the vertex test and fold every pleat back and forth. Working out the rules is only tested: laying out and folding the piece, measuring its overlaps, and seeing at once that some facet would have to pass through a fold.
+- Every whole twist in a range that's found for `list` or a refusal is accepted, in both directions. That the range is printed, and leaves none out, are only tested. Fractions of a degree aren't covered.
 - A design is refused for creases that are too close just when its narrowest pleat measures under 0.5 mm, by more than rounding. That measuring is only tested, and so is telling which twists cross.
 - A count of repeats that's found for a refusal is lower than the one asked for, and isn't itself refused. That it's the most, and that it's printed, are only tested.
 - The design that's folded has the options that were read from the command line, and its tiling, twist and sheet are the ones that get laid out. Where that puts the creases, and their scale, is only tested.
@@ -45,11 +55,14 @@ Proved:
 
 Checked on every run, with a proof that the check isn't skipped:
 - The directions that get laid out pass the vertex test at every corner of the repeat.
+- They also meet the stacking rules that were worked out for the trial piece. The search for an order of layers never gives up, and either its answer or its reasons why there's none are checked.
 - Wherever creases end inside the finished sheet, mountains and valleys differ by exactly two. It's proved that this check counts every crease. Telling which ends are on the sheet's edge is only tested, and so is that the sheet has all of its creases: a blank one would pass.
 - Those vertices have equal alternating sums, to 0.0001°, and no jammed angle. That measuring is only tested.
 
 Only tested, on random designs of up to three repeats, with the pictures read back:
 - A design is accepted or refused as a plain model says, and its creases are where the model puts them.
+- A plain model of stacking agrees that the trial piece stacks with the chosen directions, that the first ones are only changed when they collide, and that nothing stacks a design that's refused for colliding. The design's own sheet stacks too.
+- The directions are the same whatever the repeats and the sheet.
 - The suggested twists are just the whole degrees that are accepted, and the suggested repeats are the most that are. This is tried on up to 120 repeats.
 - The square tiling with no twist has the directions left by pleating one way and then the other. This is tried on up to twelve repeats.
 - No two creases cross. On fixed samples, a twist is refused for crossing just when some two would.
@@ -59,7 +72,8 @@ Only tested, on random designs of up to three repeats, with the pictures read ba
 - No solid line is painted over another kind of crease, and lines leave bare paper in every facet.
 
 Only tested, on fixed samples:
-- The search ends quickly for every tiling and angle, and every pleat folds back and forth.
+- The search for the first directions ends quickly for every tiling and angle, and every pleat folds back and forth.
+- The trial ends quickly for the thickest stacks, plain square pleats are kept, and the middle 4 repeats of a larger sheet stack.
 - Each layer darkens a spot. test/viewer.py also checks in Chromium, if it's installed, that a spot's shade depends only on its layers and matches the legend. No other viewer is tested.
 - The sheet prints 180 mm wide, the legends are right, and the warning can be read on both pictures.
 - A failing disk, a power cut or a second run never leaves one design's view beside another's creases.

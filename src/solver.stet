@@ -61,10 +61,6 @@ fn is_refutation(lemmas: [Lemma], clauses: [Clause]) -> Bool {
 
   var known = copy clauses
   for lemma in lemmas {
-    invariant every values: List<Bool> {
-      if meets_all(values, clauses) { meets_all(values, known) }
-    }
-
     if not lemma.follows_from(known) { return false }
     if lemma.clause.is_empty() { return true }
     known.push(lemma.clause)

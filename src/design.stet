@@ -66,6 +66,11 @@ pub fn Design.pattern(self) -> Pattern {
       and rules.permit(pleats.as_answer(folds))
   }
 
+  // They're the ones that the trial chose, so its claims apply to them.
+  claim before Layout.pattern(_, folds, _) {
+    any trial.choose(_, _) returned choice { choice is some(chosen) and chosen == folds }
+  }
+
   // What's laid out is the tiling and the twist that were asked for, on the sheet that was.
   claim before Layout.pattern(layout, _, outline) {
     identical(layout.repeat, Repeat(@tiling))
@@ -115,8 +120,10 @@ fn Design.is_accepted(self) -> Bool {
 // gaps.
 pub fn Design.working_turns(self) -> (Int, Int)? {
   claim if result is some((least, most)) {
-    least <= most
-      and every degrees in least..=most { 0 <= degrees < 90 and @works_either_way(degrees) }
+    0 <= least <= most < 90 and every degrees in least..=most {
+      (Design { ..self, turn: F64(degrees) }).is_accepted()
+        and (Design { ..self, turn: F64(-degrees) }).is_accepted()
+    }
   }
 
   longest_run(parallel.filled_by(90, degrees => @works_either_way(degrees)))

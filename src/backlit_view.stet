@@ -31,7 +31,7 @@ fn Backlit.opacity(self) -> F64 {
 }
 
 pub fn Backlit.draw(self, title: Str) -> Text {
-  zoom = sheet.width / @bounds.extent().max_abs_component()
+  zoom = F64(sheet.usual_width) / @bounds.extent().max_abs_component()
   var shapes = List<Html>()
   for layer in @layers {
     corners = layer.map(corner => (corner - @bounds.center()) * zoom)
@@ -44,6 +44,7 @@ pub fn Backlit.draw(self, title: Str) -> Text {
     background: "#2b211c",
     ink: "#f3e7d3",
     picture: window(opacity, shapes),
+    picture_width: sheet.usual_width,
     legend: legend(opacity, @counts),
   }.text()
 }

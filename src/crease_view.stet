@@ -1,6 +1,7 @@
 // Draws the crease pattern, to be printed and folded with the ink facing up.
 import markup
 import ./pattern { Pattern }
+import ./sheet { Width }
 import ./svg { Page }
 import ./vertex { Direction }
 
@@ -10,37 +11,46 @@ const places = 6
 // The usual width of a line, in millimeters.
 const full_width = 0.35
 
-pub fn draw(title: Str, pattern: Pattern) -> Text {
-  outline = svg.points(pattern.sheet, places)
+pub fn draw(title: Str, pattern: Pattern, sheet_width: Width = sheet.usual_width) -> Text {
+  zoom = sheet.enlargement(sheet_width)
+  outline = svg.points(pattern.sheet.map(corner => corner * zoom), places)
 
   // The dashed lines go on top, so that both kinds show where they overlap.
   picture: Html = """
-    {creases(pattern, :mountain)}
-    {creases(pattern, :valley)}
+    {creases(pattern, zoom, :mountain)}
+    {creases(pattern, zoom, :valley)}
     <polygon class="sheet" fill="none" stroke="#222" stroke-width="{full_width}" points="{outline}"/>
     """
   legend: Html = """
     {lines(:mountain, full_width, "M0 -1h10")}<text x="12">mountain</text>
     {lines(:valley, full_width, "M34 -1h10")}<text x="46">valley</text>
     """
-  Page { title, background: "#fff", ink: "#222", picture, legend }.text()
+  Page {
+    title,
+    background: "#fff",
+    ink: "#222",
+    picture,
+    picture_width: sheet_width,
+    legend,
+  }.text()
 }
 
-fn creases(pattern: Pattern, direction: Direction) -> Html {
+fn creases(pattern: Pattern, zoom: F64, direction: Direction) -> Html {
   var path = ""
   for crease in pattern.creases {
     if crease.direction == direction {
-      path.add("\nM{svg.point(crease.line.from, places)}L{svg.point(crease.line.to, places)}")
+      (from, to) = (crease.line.from * zoom, crease.line.to * zoom)
+      path.add("\nM{svg.point(from, places)}L{svg.point(to, places)}")
     }
   }
 
-  lines(direction, line_width(pattern), path)
+  lines(direction, line_width(pattern, zoom), path)
 }
 
-// Lines are finer in a dense pattern, and where they would otherwise fill a pleat.
-fn line_width(pattern: Pattern) -> F64 {
-  for_density = 10.0 / F64(pattern.facets.size).sqrt()
-  for_pleats = min(pattern.narrowest_pleat * 2.0 / 3.0, full_width)
+// Lines are finer where the printed pattern is dense, and where they would otherwise fill a pleat.
+fn line_width(pattern: Pattern, zoom: F64) -> F64 {
+  for_density = 10.0 * zoom / F64(pattern.facets.size).sqrt()
+  for_pleats = min(pattern.narrowest_pleat * zoom * 2.0 / 3.0, full_width)
   min(for_density, for_pleats)
 }
 

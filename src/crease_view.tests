@@ -1,8 +1,9 @@
+import vectors { vec2 }
 import ./design { Design, caution }
 import ./inspection
 import ./pattern { Crease }
-import ./pictures { Element, elements }
-import ./plane { Point, Segment }
+import ./pictures { Element, elements, numbers }
+import ./plane { Bounds, Point, Segment }
 import ./samples { accepted_design, sample }
 import ./sheet { Shape }
 import ./tiling { Tiling }
@@ -43,8 +44,7 @@ test "the legend names each kind of line, just to the right of it" {
 
 test "the sheet is drawn 180 mm wide, and a hexagon is measured from corner to corner" {
   (shape, sides, side) = each((Shape.square, 4, 180.0), (Shape.hexagon, 6, 90.0))
-  [outline] = elements(draw("", sample(:square, shape))).filter(part => part.name == "polygon")
-    else panic("a sheet needs one outline")
+  outline = sheet_outline(elements(draw("", sample(:square, shape))))
   expect outline.get("fill") == "none" and outline.color("stroke").brightness() < 0.5
   expect outline.number("stroke-width") > 0.1
 
@@ -111,4 +111,90 @@ test "no crease is hidden, and every facet keeps some bare paper" (seed: u64) {
       expect path.number("stroke-width") < room
     }
   }
+}
+
+fn sheet_outline(page: [Element]) -> Element {
+  [outline] = page.filter(part => part.name == "polygon") else panic("a sheet needs one outline")
+  outline
+}
+
+test "at every width, the sheet prints that wide, on the page and clear of the words" {
+  pattern = sample(:square, each(Shape.all), scale: 90.0)
+  for width in 50..=700 {
+    page = elements(draw("A title", pattern, width))
+    [left, top, across, down] = numbers(page[0].get("viewBox")) else panic("no view box")
+    expect page[0].get("width") == "{across}mm" and page[0].get("height") == "{down}mm"
+
+    corners = sheet_outline(page).corners()
+    expect Bounds.around(corners).extent().x == F64(width)
+
+    // A millimeter is more than enough for the thickness of the lines.
+    ends = pictures.creases(page).flat_map(crease => [crease.line.from, crease.line.to][..])
+    drawn = Bounds.around(corners + ends)
+    expect left + 1.0 < drawn.low.x and drawn.high.x < left + across - 1.0
+    expect top + 1.0 < -drawn.high.y
+
+    words = page.filter(part => part.name == "text")
+    expect words.map(word => word.text) == ["A title", "mountain", "valley", caution]
+    for word in words {
+      expect 1.0 - drawn.low.y + word.number("font-size") < -word.position().y < top + down
+    }
+  }
+}
+
+test "only a sheet over 180 mm gets a larger page" {
+  (width, view) = each(
+    (50, "-98 -98 196 220"),
+    (179, "-98 -98 196 220"),
+    (180, "-98 -98 196 220"),
+    (181, "-98.5 -98.5 197 221"),
+    (450, "-233 -233 466 490"),
+    (700, "-358 -358 716 740"),
+  )
+
+  page = elements(draw("", sample(:square, each(Shape.all)), width))
+  expect page[0].get("viewBox") == view
+  expect Bounds.around(sheet_outline(page).corners()).center() == plane.origin
+
+  background = page.first_where(part => part.name == "rect") else panic("no background")
+  expect ["x", "y", "width", "height"].map(key => background.number(key)) == numbers(view)
+}
+
+// The size of each word and each of the legend's lines, and its place from the page's bottom left.
+fn caption(width: Width) -> List<(Text, Text, Point)> {
+  page = elements(draw("A title", samples.single_twist(), width))
+  [left, top, _, down] = numbers(page[0].get("viewBox")) else panic("no view box")
+  page.filter(part => part.name == "text" or part.is_legend).map(part => {
+    (part.get("font-size"), part.get("stroke-width"), part.position() - vec2(left, -top - down))
+  })
+}
+
+test "the words keep their size, and their corner of the page" {
+  expect caption(each(50, 150, 181, 450, 700)) == caption(180)
+}
+
+fn crease_thicknesses(page: [Element]) -> List<F64> {
+  paths = page.filter(part => part.name == "path" and not part.is_legend)
+  paths.map(path => path.number("stroke-width"))
+}
+
+test "lines are 0.35 mm thick wherever the printed pattern has room" {
+  (scale, turn, width) = each(
+    (90.0, 30.0, 50),
+    (36.0, 30.0, 150),
+    (36.0, 30.0, 700),
+    (9.0, 30.0, 450),   // This is dense at 180 mm.
+    (36.0, 52.0, 450),  // This has narrow pleats at 180 mm.
+  )
+
+  page = elements(draw("", sample(:square, :square, scale: scale, turn: turn), width))
+  expect crease_thicknesses(page) == [0.35, 0.35]
+  expect sheet_outline(page).number("stroke-width") == 0.35
+}
+
+// Each of these prints with a repeat every 5 mm.
+test "patterns that print equally crowded have equally fine lines" {
+  width = each(60, 180, 300)
+  page = elements(draw("", sample(:square, :square, scale: 900.0 / F64(width)), width))
+  expect crease_thicknesses(page).all(thickness => 0.13 < thickness < 0.14)
 }

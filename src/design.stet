@@ -175,7 +175,7 @@ pub fn Design.fewer_repeats(self) -> Repeats? {
 
 fn Design.scale(self) -> F64 {
   cell = @tiling.cell()
-  sheet.width / F64(@repeats) / max(cell.across.length(), cell.up.length())
+  F64(sheet.usual_width) / F64(@repeats) / max(cell.across.length(), cell.up.length())
 }
 
 pub fn Design.title(self) -> Text {

@@ -120,7 +120,7 @@ fn fold(design: Design, folder: Path) {
   save_pictures(folder, creases, view)
 
   Console.print(design.title())
-  Console.print("creases.svg: {crease_counts(pattern)}, on a sheet {sheet.width} mm wide")
+  Console.print("creases.svg: {crease_counts(pattern)}, on a sheet {sheet.usual_width} mm wide")
   Console.print("backlit.svg: {folded_size(backlit)}")
   Console.print(caution)
 }

@@ -1,4 +1,5 @@
-// The crease pattern: as much of the endless tessellation as fits on the sheet, in millimeters.
+// The crease pattern: as much of the endless tessellation as fits on the usual sheet, in
+// millimeters.
 import ./plane { Bounds, Point, Polygon, Segment }
 import ./pleats { Folds }
 import ./repeat { Repeat, Spot, lowest_corner, ring }

@@ -4,7 +4,7 @@ import ./inspection
 import ./pattern { Layout, Pattern }
 import ./pleats { Folds }
 import ./repeat { Repeat }
-import ./sheet { Shape }
+import ./sheet { Shape, Width }
 import ./tiling { Tiling }
 import ./trial
 import ./twist { Shrink, Turn, Twist }
@@ -12,7 +12,14 @@ import ./twist { Shrink, Turn, Twist }
 // How many times the tiling repeats across the sheet.
 pub type Repeats = Int where it >= 1, "has to be at least 1"
 
-pub data Design { tiling: Tiling, shrink: Shrink, turn: Turn, repeats: Repeats, shape: Shape }
+pub data Design {
+  tiling: Tiling,
+  shrink: Shrink,
+  turn: Turn,
+  repeats: Repeats,
+  shape: Shape,
+  width: Width = sheet.usual_width,
+}
 
 pub type Refusal = creases_cross | creases_merge | no_directions | layers_collide
 
@@ -22,6 +29,7 @@ pub const least_gap = 0.5
 // A pleat of exactly that width can measure a little less, but not by this much.
 const gap_rounding = 1e-12
 
+// The pattern is on the usual sheet. The design's width only decides whether it's too fine to fold.
 pub fn Design.pattern(self) -> Pattern {
   claim if succeeds {
     inspection.passes(result) and inspection.differ_by_two_everywhere(result)
@@ -47,11 +55,10 @@ pub fn Design.pattern(self) -> Pattern {
     }
   }
 
-  // Creases merge just when a pleat is under 0.5 mm across, by more than rounding.
+  // Creases merge just when a pleat would print under 0.5 mm across, by more than rounding.
   claim if Twist.of(@shrink, @turn) is some(twist) {
-    (fails Refusal.creases_merge)
-      == (Layout { repeat: Repeat(@tiling), twist, scale: @scale() }.narrowest_pleat()
-        < 0.5 - 1e-12)
+    laid_out = Layout { repeat: Repeat(@tiling), twist, scale: @scale() }.narrowest_pleat()
+    (fails Refusal.creases_merge) == (laid_out * (F64(@width) / 180.0) < 0.5 - 1e-12)
   }
 
   // The directions that are laid out pass the local tests at every corner.
@@ -94,11 +101,12 @@ fn Design.plan(self) -> (Layout, List<Folds>) {
 fn Design.layout(self) -> Layout {
   twist = Twist.of(@shrink, @turn) else fail Refusal.creases_cross
   layout = Layout { repeat: Repeat(@tiling), twist, scale: @scale() }
-  if layout.narrowest_pleat() < least_gap - gap_rounding { fail Refusal.creases_merge }
+  gap = layout.narrowest_pleat() * sheet.enlargement(@width)
+  if gap < least_gap - gap_rounding { fail Refusal.creases_merge }
   layout
 }
 
-// These are the same whatever the repeats and the sheet.
+// These are the same whatever the repeats, the sheet and its width.
 fn Design.folds(self, layout: Layout) -> List<Folds> {
   usual = if @tiling == :square and @turn == 0.0 {
     pleats.plain(layout.repeat, layout.twist.pleat_angle)

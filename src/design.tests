@@ -139,6 +139,22 @@ test "exactly 0.5 mm is accepted however it rounds, and a hair less isn't" {
   expect Design { ..grid, shrink: shrink + hair }.plan() fails :creases_merge
 }
 
+// The first has tiles of 1 mm, and the others have one tile as wide as the sheet.
+test "the limit is 0.5 mm on the printed sheet, at every width" {
+  for width in 50..=700 {
+    share = 50.0 / F64(width)
+    for (repeats, shrink, hair) in [
+      (width, 50.0, 1e-9),
+      (1, share, -1e-9),
+      (1, 100.0 - share, 1e-9),
+    ] {
+      grid = Design { ..usual, tiling: :square, shrink, turn: 0.0, repeats, width }
+      _ = grid.layout()
+      expect Design { ..grid, shrink: shrink + hair }.plan() fails :creases_merge
+    }
+  }
+}
+
 fn Design.drawn_lines(self) -> List<Segment> {
   pictures.creases(elements(crease_view.draw("", @pattern()))).map(crease => crease.line)
 }

@@ -5,7 +5,7 @@ import ./backlit_view { Backlit }
 import ./crease_view
 import ./design { Design, Refusal, Repeats, caution, least_gap }
 import ./pattern { Pattern }
-import ./sheet { Shape }
+import ./sheet { Shape, Width }
 import ./tiling { Tiling }
 import ./twist { Shrink, Turn }
 
@@ -49,6 +49,7 @@ data FoldOptions {
   twist: Turn = 30.0,                // how far each tile turns, counterclockwise
   repeats: Repeats = usual_repeats,  // how many times the tiling repeats across the sheet
   sheet: Shape?,                     // the paper's shape, if not the one that suits the tiling
+  width: Width = sheet.usual_width,  // the paper's width, from 50 to 700
   out: cli.File,                     // the folder for the pictures
 }
 
@@ -60,6 +61,7 @@ FoldOptions is cli.Cli {
   twist as "-t --twist DEGREES",
   repeats as "-r --repeats",
   sheet as "--sheet",
+  width as "-w --width MM",
   out as "-o --out FOLDER"
 }
 
@@ -70,6 +72,7 @@ spec fn asks_for(command: Command, design: Design) -> Bool {
     and identical(design.turn, options.twist)
     and design.repeats == options.repeats
     and design.shape == (options.sheet else tiling.sheet)
+    and design.width == options.width
 }
 
 // A save to such a path is denied if it's a link, which could lead to a file that's worth keeping.
@@ -95,7 +98,7 @@ fn fold(design: Design, folder: Path) {
   claim before io.save(path, picture, _) {
     design.pattern() returns pattern
       and ((path == creases_file(folder)
-          and picture == crease_view.draw(design.title(), pattern).bytes)
+          and picture == crease_view.draw(design.title(), pattern, design.width).bytes)
         or (path == backlit_file(folder)
           and picture == Backlit(pattern).draw(design.title()).bytes))
   }
@@ -113,15 +116,15 @@ fn fold(design: Design, folder: Path) {
   claim if succeeds { Console.print(caution) called }
 
   pattern = design.pattern()
-  creases = crease_view.draw(design.title(), pattern)
+  creases = crease_view.draw(design.title(), pattern, design.width)
   backlit = Backlit(pattern)
   view = backlit.draw(design.title())
 
   save_pictures(folder, creases, view)
 
   Console.print(design.title())
-  Console.print("creases.svg: {crease_counts(pattern)}, on a sheet {sheet.usual_width} mm wide")
-  Console.print("backlit.svg: {folded_size(backlit)}")
+  Console.print("creases.svg: {crease_counts(pattern)}, on a sheet {design.width} mm wide")
+  Console.print("backlit.svg: {folded_size(backlit, design.width)}")
   Console.print(caution)
 }
 
@@ -131,8 +134,8 @@ fn crease_counts(pattern: Pattern) -> Text {
   "{mountains.with_noun("mountain", "mountains")} and {valleys.with_noun("valley", "valleys")}"
 }
 
-fn folded_size(backlit: Backlit) -> Text {
-  extent = backlit.bounds.extent()
+fn folded_size(backlit: Backlit, width: Width) -> Text {
+  extent = backlit.bounds.extent() * sheet.enlargement(width)
   most = backlit.counts.last() else panic("folded paper has a layer")
   "folds to {extent.x.to_fixed(0)} by {extent.y.to_fixed(0)} mm, up to {most.with_noun("layer", "layers")} thick"
 }
@@ -179,6 +182,7 @@ fn run_fold(tiling: Tiling, options: FoldOptions) -> u8 {
     turn: options.twist,
     repeats: options.repeats,
     shape: options.sheet else tiling.sheet,
+    width: options.width,
   }
 
   fold(design, options.out.path()) catch e {

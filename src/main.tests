@@ -109,7 +109,7 @@ test "list suggests no twist whose pleats are too narrow" with scenarios {
 
 fn expect_saved(design: Design) {
   pattern = design.pattern()
-  expect read_file("out/creases.svg") == crease_view.draw(design.title(), pattern)
+  expect read_file("out/creases.svg") == crease_view.draw(design.title(), pattern, design.width)
   expect read_file("out/backlit.svg") == Backlit(pattern).draw(design.title())
 }
 
@@ -332,5 +332,91 @@ test "list suggests no twist whose layers would collide" with scenarios {
       elongated-triangular    3.3.3.4.4    19° to 62° either way
 
       """
+  })
+}
+
+test "the summary gives the chosen width, and the size that it folds to" with scenarios {
+  square = "square (4.4.4.4), shrink 40%, twist 30°"
+  (options, title, mountains, valleys, width, size, layers) = each(
+    ("square --width 450", square, 112, 108, 450, "300 by 300", 7),
+    ("square --width 180", square, 112, 108, 180, "120 by 120", 7),
+    ("hexagon -r 3 -w 150", "hexagon (6.6.6), shrink 40%, twist 30°", 48, 54, 150, "97 by 87", 5),
+    (
+      "truncated-trihexagonal -s 50 -t 25 -r 3 -w 700",
+      "truncated-trihexagonal (4.6.12), shrink 50%, twist 25°",
+      264,
+      258,
+      700,
+      "318 by 288",
+      13,
+    ),
+    (
+      "square -t 15 -r 4 -w 50",
+      "square (4.4.4.4), shrink 40%, twist 15°",
+      72,
+      72,
+      50,
+      "22 by 22",
+      17,
+    ),
+  )
+
+  with_tool(() => {
+    expect run_command("fold {options} -o out") == CommandResult {
+      stdout: """
+        {title}
+        creases.svg: {mountains} mountains and {valleys} valleys, on a sheet {width} mm wide
+        backlit.svg: folds to {size} mm, up to {layers} layers thick
+        Locally foldable only: each vertex folds flat, but layers might still collide.
+
+        """,
+    }
+  })
+}
+
+test "a width has to be a whole number from 50 to 700" with scenarios {
+  width = each("49", "701", "150.5", "150.0", "0", "-150", "1e2", "150mm", "99999999999999999999")
+  with_tool(() => {
+    run = run_command("fold square --width {width} -o out")
+    expect run.exit_code == 2 and run.stdout == "" and run.stderr.contains("width")
+    expect read_file("out/creases.svg") is none
+  })
+}
+
+test "the help gives the width, which only fold takes" with scenarios {
+  with_tool(() => {
+    expect run_command("fold --help").stdout.contains("-w, --width MM")
+    expect run_command("list --width 150").exit_code == 2
+  })
+}
+
+test "a refusal and its advice are for the chosen width" with scenarios {
+  too_narrow = "some creases would be less than 0.5 mm apart."
+  (options, message) = each(
+    (
+      "-t 51 -w 50",
+      "{too_narrow} Try a twist of 0° to 48° either way. At most 2 repeats would fit.",
+    ),
+    (
+      "-s 50 -t 0 -r 701 -w 700",
+      "{too_narrow} Try a shrink nearer 50, or fewer repeats. At most 700 repeats would fit.",
+    ),
+    (
+      "-t 60 -w 700",
+      "at this shrink, creases cross once the twist reaches 53.13°. Try a twist of 0° to 52° either way.",
+    ),
+  )
+
+  with_tool(() => {
+    expect run_command("fold square {options} -o out")
+      == CommandResult { exit_code: 1, stderr: "twistfold: {message}\n" }
+    expect read_file("out/creases.svg") is none
+  })
+}
+
+test "that advice works at the same width" with scenarios {
+  options = each("-t 48 -w 50", "-t 51 -r 2 -w 50", "-t 52 -w 700")
+  with_tool(() => {
+    expect run_command("fold square {options} -o out").exit_code == 0
   })
 }

@@ -101,13 +101,14 @@ test "a short valley is painted on top of the mountain that it meets" {
 }
 
 test "no crease is hidden, and every facet keeps some bare paper" (seed: u64) {
-  pattern = accepted_design(seed).pattern()
-  page = elements(draw("", pattern))
+  design = accepted_design(seed)
+  pattern = design.pattern()
+  page = elements(draw("", pattern, design.width))
   expect hidden_creases(page) == 0
 
   for path in page.filter(part => part.name == "path" and not part.is_legend) {
     for facet in pattern.facets {
-      room = 2.0 * plane.depth(facet, plane.center(facet))
+      room = 2.0 * plane.depth(facet, plane.center(facet)) * F64(design.width) / 180.0
       expect path.number("stroke-width") < room
     }
   }

@@ -156,7 +156,7 @@ test "the limit is 0.5 mm on the printed sheet, at every width" {
 }
 
 fn Design.drawn_lines(self) -> List<Segment> {
-  pictures.creases(elements(crease_view.draw("", @pattern()))).map(crease => crease.line)
+  pictures.creases(elements(crease_view.draw("", @pattern(), @width))).map(crease => crease.line)
 }
 
 fn is_same_line(a: Segment, b: Segment) -> Bool {
@@ -170,7 +170,7 @@ test "the drawn creases are those of the tiling, shrunk and turned as was asked"
   wanted = model.creases(design)
   expect drawn.all(line => wanted.any(other => is_same_line(line, other)))
 
-  sheet = design.shape.outline()
+  sheet = model.printed_sheet(design)
   for line in wanted.filter(line => plane.depth(sheet, line.middle()) > 1e-4) {
     expect drawn.count(other => is_same_line(line, other)) == 1
   }
@@ -198,7 +198,7 @@ test "no two drawn creases cross, in any design that the program accepts" (seed:
 // This measures the picture with no help from src/inspection.stet.
 test "every drawn vertex passes both of the spec's tests" (seed: u64) {
   design = accepted_design(seed)
-  creases = pictures.creases(elements(crease_view.draw("", design.pattern())))
+  creases = pictures.creases(elements(crease_view.draw("", design.pattern(), design.width)))
   ends = creases.flat_map(
     crease => [
       crease,
@@ -206,7 +206,7 @@ test "every drawn vertex passes both of the spec's tests" (seed: u64) {
     ][..]
   )
 
-  sheet = design.shape.outline()
+  sheet = model.printed_sheet(design)
   inside = ends.filter(end => plane.depth(sheet, end.line.from) > 1e-4)
   for _, rays in inside.group_by(end => plane.key(end.line.from)) {
     expect rays.size == 4 and rays.count(ray => ray.direction == :mountain) is 1 | 3

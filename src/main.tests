@@ -1,6 +1,7 @@
 // These run the real main on a simulated machine.
 import file_details
 import server/scenarios { CommandResult, check_concurrent, power_loss, read_file, run_command }
+import ./pattern { Crease }
 import ./pictures
 import ./samples { accepted_design }
 
@@ -118,7 +119,7 @@ test "the saved pictures are those of the design that was asked for" (seed: u64)
   name = design.tiling.title()
   options = "-s {design.shrink} -t {design.turn} -r {design.repeats} --sheet {design.shape}"
   with_tool(() => {
-    run = run_command("fold {name} {options} -o out")
+    run = run_command("fold {name} {options} -w {design.width} -o out")
     expect run.exit_code == 0
     expect run.stdout.starts_with(
       "{name} ({design.tiling.polygons}), shrink {design.shrink}%, twist {design.turn}°\n"
@@ -418,5 +419,31 @@ test "that advice works at the same width" with scenarios {
   options = each("-t 48 -w 50", "-t 51 -r 2 -w 50", "-t 52 -w 700")
   with_tool(() => {
     expect run_command("fold square {options} -o out").exit_code == 0
+  })
+}
+
+fn saved_creases(folder: Str) -> List<Crease> {
+  pictures.creases(pictures.elements(read_file("{folder}/creases.svg") else panic("not saved")))
+}
+
+test "wider paper gets the same mountains and valleys, and the same view" (seed: u64)
+    with scenarios {
+  design = accepted_design(seed)
+  wider = 700 - Int(seed % 651) % (701 - design.width)
+  options = "-s {design.shrink} -t {design.turn} -r {design.repeats} --sheet {design.shape}"
+  with_tool(() => {
+    for paper in ["-w {design.width} -o small", "-w {wider} -o large"] {
+      expect run_command("fold {design.tiling.title()} {options} {paper}").exit_code == 0
+    }
+
+    expect read_file("small/backlit.svg") == read_file("large/backlit.svg")
+
+    (small, large) = (saved_creases("small"), saved_creases("large"))
+    expect small.map(crease => crease.direction) == large.map(crease => crease.direction)
+    ratio = F64(design.width) / F64(wider)
+    for i, crease in small {
+      expect (crease.line.from - large[i].line.from * ratio).length() < 2e-6
+      expect (crease.line.to - large[i].line.to * ratio).length() < 2e-6
+    }
   })
 }

@@ -20,7 +20,7 @@ pub table widest_pleat(tiling: Tiling) -> Int {
 // The patch has `reach` cells on each side of the middle one.
 fn pleats(design: Design, reach: Int) -> List<Polygon> {
   cell = design.tiling.cell()
-  scale = 180.0 / F64(design.repeats) / max(cell.across.length(), cell.up.length())
+  scale = F64(design.width) / F64(design.repeats) / max(cell.across.length(), cell.up.length())
   factor = polar(1.0 - design.shrink / 100.0, design.turn)
   var unpaired = Map<(Int?, Int?), Segment>(), found = List<Polygon>()
   for tile in cell.repeated(2 * reach + 1).tiles {
@@ -43,9 +43,13 @@ fn pleats(design: Design, reach: Int) -> List<Polygon> {
   found
 }
 
-// Every side of a pleat is a crease, and there are no others.
+pub fn printed_sheet(design: Design) -> Polygon {
+  design.shape.outline().map(corner => corner * (F64(design.width) / 180.0))
+}
+
+// Every side of a pleat is a crease, and there are no others. They're at their printed size.
 pub fn creases(design: Design) -> List<Segment> {
-  sheet = design.shape.outline()
+  sheet = printed_sheet(design)
   pleats(design, design.repeats + 2)
     .flat_map(pleat => plane.sides(pleat))
     .filter_map(line => line.clip(sheet))

@@ -32,7 +32,7 @@ pub fn single_twist() -> Pattern {
   sample(:square, :square, scale: 360.0, shrink: 90.0, turn: turn)
 }
 
-// Any design with a few repeats. Just over half are refused. It comes from a seed, since
+// Any design with a few repeats. About half are refused. It comes from a seed, since
 // generated numbers would crowd at the ends of their ranges.
 pub fn any_design(seed: u64) -> Design {
   var rng = random.new(seed)
@@ -67,11 +67,12 @@ fn draw_design(edit rng: random.Rng) -> Design {
   tiling = Tiling.all[rng.below(Tiling.all.size)]
   shape = Shape.all[rng.below(Shape.all.size)]
   repeats = 1 + rng.below(3)
+  width = [180, 180, 50, 700, 50 + rng.below(130), 181 + rng.below(520)][rng.below(6)]
 
   // Round numbers put vertices on the sheet's edge, and make angles tie.
   if rng.below(4) == 0 {
     shrink = F64(5 + 5 * rng.below(19))
-    return Design { tiling, shape, repeats, shrink, turn: F64(15 * (rng.below(11) - 5)) }
+    return Design { tiling, shape, repeats, width, shrink, turn: F64(15 * (rng.below(11) - 5)) }
   }
 
   // One twist in four is within a hair of crossing, on either side. Another is a little short of
@@ -84,5 +85,5 @@ fn draw_design(edit rng: random.Rng) -> Design {
     else => 1.2 * rng.float()
   }
 
-  Design { tiling, shape, repeats, shrink, turn: limit * share * F64(2 * rng.below(2) - 1) }
+  Design { tiling, shape, repeats, width, shrink, turn: limit * share * F64(2 * rng.below(2) - 1) }
 }

@@ -86,10 +86,37 @@ pub fn Design.pattern(self) -> Pattern {
       and identical(outline, @shape.outline()[..])
   }
 
+  // The width has no say in the layout, in its directions or in whether it has any.
+  claim if Twist.of(@shrink, @turn) is some(twist) and not (fails Refusal.creases_merge) {
+    at_180 = Design { ..self, width: 180 }
+    laid_out = Layout { repeat: Repeat(@tiling), twist, scale: at_180.scale() }
+    if succeeds {
+      at_180.folds(laid_out) returns chosen
+        and identical(result, laid_out.pattern(chosen, @shape.outline()))
+    } else {
+      at_180.folds(laid_out) fails _
+    }
+  }
+
   (layout, folds) = @plan()
   pattern = layout.pattern(folds, @shape.outline())
   if not inspection.passes(pattern) { panic("a vertex of the drawn pattern doesn't fold flat") }
   pattern
+}
+
+// Any two widths that are accepted have the same creases, with the same mountains and valleys.
+pub proof fn width_never_changes_the_pattern(design: Design, width: Width) {
+  claim if design.pattern() returns first
+      and (Design { ..design, width }).pattern() returns second {
+    identical(first, second)
+  }
+}
+
+// A design that folds at one width is only refused at another for its narrow pleats.
+pub proof fn width_only_refuses_narrow_pleats(design: Design, width: Width) {
+  claim if design.pattern() returns _ and (Design { ..design, width }).pattern() fails refusal {
+    refusal == :creases_merge
+  }
 }
 
 // Everything that can refuse a design is here, and none of it takes longer for more repeats.

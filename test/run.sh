@@ -37,6 +37,8 @@ expect_all_drawn() {
   test "$(tail -n 1 large/backlit.svg)" = '</svg>'
 }
 
-# The busiest tiling at its most repeats, and then the largest design of all.
+# The busiest tiling at its most repeats, on the usual sheet and the widest. Then the largest design
+# of all on the usual sheet. On the widest, that takes over ten minutes.
 expect_all_drawn 91044 truncated-trihexagonal --shrink 38 --twist 19.1 --repeats 33
+expect_all_drawn 1385322 truncated-trihexagonal --shrink 38 --twist 19.1 --repeats 129 --width 700
 expect_all_drawn 259920 square --shrink 50 --twist 0 --repeats 180

@@ -2,7 +2,7 @@
 
 Designs twist fold tessellations. It shrinks and turns the tiles of a tiling, joins them with pleats, and searches for mountains and valleys that pass the local folding tests and keep a trial piece's layers from colliding. Then it saves two pictures:
 
-- **creases.svg**, to print and fold. Seen from the printed side, mountains are solid red and valleys are dashed blue.
+- **creases.svg**, to print at 100% and fold. Seen from the printed side, mountains are solid red and valleys are dashed blue.
 - **backlit.svg**, the folded paper against a window, darker where it has more layers.
 
 **A design is only locally foldable.** Each vertex folds flat, but layers might still collide, since a large sheet isn't tried whole.
@@ -10,7 +10,7 @@ Designs twist fold tessellations. It shrinks and turns the tiles of a tiling, jo
 ## What's tried
 Every design is tried on one piece: the same tiling, shrink and twist, with 4 repeats on a square sheet. The piece stacks if its folded facets can lie above and below one another so that each crease folds its own way, no facet passes through a fold, folds along the same line never interlock, and the layers over any one spot have an order. If it doesn't stack with the first directions that are found, `fold` looks for others that repeat after every two repeats and fold every pleat back and forth. If there are none, the design is refused.
 
-The directions don't depend on the repeats or the sheet, so a small practice sheet has the same ones as a large one. That covers a sheet of up to 4 repeats, and the middle 4 repeats of a larger one. These aren't tried:
+The directions don't depend on the repeats, the sheet or its width, so a small practice sheet has the same ones as a large one. That covers a sheet of up to 4 repeats, and the middle 4 repeats of a larger one. These aren't tried:
 - The rest of a larger sheet.
 - Whether there's a way to move the paper from flat to folded.
 - The paper's thickness. Layers that touch don't collide, and an overlap under 0.001 mm deep may count as touching.
@@ -21,8 +21,9 @@ The directions don't depend on the repeats or the sheet, so a small practice she
     tmp/main list --shrink 50
     tmp/main fold truncated-trihexagonal --shrink 50 --twist 25 --repeats 3 --out tmp/rosettes
     tmp/main fold trihexagonal -s 70 -t -35 -r 7 --sheet square -o tmp/flowers
+    tmp/main fold square --width 450 -o tmp/window
 
-`list` names the eleven tilings, with the twists that work for each. `fold` takes these options:
+`list` names the eleven tilings, with the twists that work for each at the default repeats and width. `fold` takes these options:
 
 | Option | Meaning | Default |
 |-|-|-|
@@ -30,13 +31,18 @@ The directions don't depend on the repeats or the sheet, so a small practice she
 | `-t`, `--twist` | How many degrees each tile turns, counterclockwise | 30 |
 | `-r`, `--repeats` | How many times the tiling repeats across the sheet | 5 |
 | `--sheet` | The paper's shape, `square` or `hexagon` | whichever suits the tiling |
+| `-w`, `--width` | The paper's width in millimeters, a whole number from 50 to 700. A hexagon is measured from corner to corner | 180 |
 | `-o`, `--out` | The folder for the pictures, which replace any that are there | required |
+
+Another width gives the same design, enlarged or reduced, with the same mountains and valleys and the same backlit.svg. Up to 180 mm, creases.svg has a page of 196 by 220 mm, which fits A4 or Letter. A wider sheet gets a page 16 mm wider and 40 mm taller than its width. Lines are 0.35 mm thick, or finer where the printed pattern is crowded. Pleats have to be 0.5 mm across as they're printed, so a fine design can be refused on small paper.
 
 The square tiling with a twist of 0 gives plain pleats. Pleat the sheet back and forth along all the upright lines, and then pleat that folded sheet along the level ones.
 
 Too large a twist makes creases cross, and for most tilings too small a twist leaves no mountains and valleys that pass the local tests, or none whose layers don't collide. These are refused, with a range to try. So is a design with a pleat under 0.5 mm across, and if fewer repeats would be accepted, that refusal gives the most that would. The exit code is 1 for a refusal, 2 for a wrong option, 3 if a picture can't be saved and 101 if the summary can't be printed.
 
-The pleats' width is the only limit on repeats. At the best shrink and twist it allows 180 of the square tiling, and from 33 to 117 of the others. Most designs take about a second or less, and up to about 70 MB, even at their most repeats. Those that fold into one thick stack, with a shrink near 50 and hardly any twist, are slower. The largest of all, `fold square -s 50 -t 0 -r 180`, has 259,920 creases, and takes about 25 seconds and 85 MB. Designs very near it take up to about 45 seconds and 130 MB. The trial adds about a tenth of a second at most. `list` tries every whole twist both ways, which takes up to about two seconds on one core and less on several. A refusal does that for one tiling.
+The pleats' width is the only limit on repeats. On a sheet of 180 mm, at the best shrink and twist, it allows 180 of the square tiling, and from 33 to 117 of the others. Most designs take about a second or less, and up to about 70 MB, even at their most repeats. Those that fold into one thick stack, with a shrink near 50 and hardly any twist, are slower. The largest, `fold square -s 50 -t 0 -r 180`, has 259,920 creases, and takes about 25 seconds and 85 MB. Designs very near it take up to about 45 seconds and 130 MB. The trial adds about a tenth of a second at most. `list` tries every whole twist both ways, which takes up to about two seconds on one core and less on several. A refusal does that for one tiling.
+
+The most repeats are in proportion to the paper's width, so 700 mm holds up to 15 times as many creases. Most designs that fill it take up to about 5 seconds and 450 MB, and each picture can be over 50 MB. The largest of all, `fold square -s 50 -t 0 -r 700 -w 700`, has 3,922,800 creases in one stack, and takes about 11 minutes and 1.2 GB.
 
 ## What's proved, and what isn't
 
@@ -46,8 +52,9 @@ Proved:
 - A design is only refused for having no mountains and valleys when no repeating choice of them passes that test at every corner. Building the part that repeats, and working out the pleats' angle, are only tested.
 - A design is only refused for colliding when no allowed directions meet the stacking rules that were worked out for its trial piece. The first directions are kept whenever they meet those rules, and any others pass the vertex test and fold every pleat back and forth. Working out the rules is only tested: laying out and folding the piece, measuring its overlaps, and seeing at once that some facet would have to pass through a fold.
 - Every whole twist in a range that's found for `list` or a refusal is accepted, in both directions. That the range is printed, and leaves none out, are only tested. Fractions of a degree aren't covered.
-- A design is refused for creases that are too close just when its narrowest pleat measures under 0.5 mm, by more than rounding. That measuring is only tested, and so is telling which twists cross.
+- A design is refused for creases that are too close just when its narrowest pleat, enlarged or reduced to the chosen width, measures under 0.5 mm, by more than rounding. That measuring is only tested, and so is telling which twists cross.
 - A count of repeats that's found for a refusal is lower than the one asked for, and isn't itself refused. That it's the most, and that it's printed, are only tested.
+- Any two widths that are accepted get the same pattern, with the same mountains and valleys. A design that's accepted at one width is only refused at another for its narrow pleats. Drawing that pattern at the chosen size is only tested.
 - The design that's folded has the options that were read from the command line, and its tiling, twist and sheet are the ones that get laid out. Where that puts the creases, and their scale, is only tested.
 - Whatever is saved as creases.svg or backlit.svg is that picture of that design's pattern. A `fold` only succeeds once it has saved both. Drawing the pictures, and saving them under those names in the folder that was asked for, are only tested.
 - Nothing on disk is touched unless the design was accepted. Then no file is saved or removed but the two pictures. That a link can't lead a save elsewhere is only tested.
@@ -59,21 +66,23 @@ Checked on every run, with a proof that the check isn't skipped:
 - Wherever creases end inside the finished sheet, mountains and valleys differ by exactly two. It's proved that this check counts every crease. Telling which ends are on the sheet's edge is only tested, and so is that the sheet has all of its creases: a blank one would pass.
 - Those vertices have equal alternating sums, to 0.0001°, and no jammed angle. That measuring is only tested.
 
-Only tested, on random designs of up to three repeats, with the pictures read back:
+Only tested, on random designs of up to three repeats and of any width, with the pictures read back:
 - A design is accepted or refused as a plain model says, and its creases are where the model puts them.
 - A plain model of stacking agrees that the trial piece stacks with the chosen directions, that the first ones are only changed when they collide, and that nothing stacks a design that's refused for colliding. The design's own sheet stacks too.
 - The directions are the same whatever the repeats and the sheet.
+- Wider paper gets the same creases, enlarged, with the same directions and the same backlit view.
 - The suggested twists are just the whole degrees that are accepted, and the suggested repeats are the most that are. This is tried on up to 120 repeats.
-- The square tiling with no twist has the directions left by pleating one way and then the other. This is tried on up to twelve repeats.
+- The square tiling with no twist has the directions left by pleating one way and then the other. This is tried on up to twelve repeats, at 180 mm.
 - No two creases cross. On fixed samples, a twist is refused for crossing just when some two would.
 - The backlit view is the sheet reflected in every crease, with nothing torn, stretched or lost.
 - Its rows hang level, and the memory for it doesn't depend on how thick it is.
-- The count of layers misses no thickness that covers a spot 0.3 mm across.
+- The count of layers misses no thickness that covers a spot 1/600 of the sheet's width across, which is 0.3 mm on the usual sheet.
 - No solid line is painted over another kind of crease, and lines leave bare paper in every facet.
 
 Only tested, on fixed samples:
 - The search for the first directions ends quickly for every tiling and angle, and every pleat folds back and forth.
 - The trial ends quickly for the thickest stacks, plain square pleats are kept, and the middle 4 repeats of a larger sheet stack.
 - Each layer darkens a spot. test/viewer.py also checks in Chromium, if it's installed, that a spot's shade depends only on its layers and matches the legend. No other viewer is tested.
-- The sheet prints 180 mm wide, the legends are right, and the warning can be read on both pictures.
+- At each width from 50 to 700 mm, either sheet prints that wide, on the page and clear of the words.
+- The page's size, the lines' thickness, the folded size and the legends are right, and the warning can be read on both pictures.
 - A failing disk, a power cut or a second run never leaves one design's view beside another's creases.

@@ -46,25 +46,27 @@ The most repeats are in proportion to the paper's width, so 700 mm holds up to 1
 
 ## What's proved, and what isn't
 
+The proofs are about what the program decides. The words of its messages, its exit codes and the drawing of both pictures are only tested.
+
 Proved:
 - The vertex test passes exactly when mountains and valleys differ by two, alternating angles have equal sums, and no narrow angle is jammed between wider ones.
 - The four angles that are worked out for a tile's corner have equal alternating sums, and add up to a full turn. That the drawn creases meet at those angles is only tested.
-- A design is only refused for having no mountains and valleys when no repeating choice of them passes that test at every corner. Building the part that repeats, and working out the pleats' angle, are only tested.
-- A design is only refused for colliding when no allowed directions meet the stacking rules that were worked out for its trial piece. The first directions are kept whenever they meet those rules, and any others pass the vertex test and fold every pleat back and forth. Working out the rules is only tested: laying out and folding the piece, measuring its overlaps, and seeing at once that some facet would have to pass through a fold.
-- Every whole twist in a range that's found for `list` or a refusal is accepted, in both directions. That the range is printed, and leaves none out, are only tested. Fractions of a degree aren't covered.
-- A design is refused for creases that are too close just when its narrowest pleat, enlarged or reduced to the chosen width, measures under 0.5 mm, by more than rounding. That measuring is only tested, and so is telling which twists cross.
-- A count of repeats that's found for a refusal is lower than the one asked for, and isn't itself refused. That it's the most, and that it's printed, are only tested.
-- Any two widths that are accepted get the same pattern, with the same mountains and valleys. A design that's accepted at one width is only refused at another for its narrow pleats. Drawing that pattern at the chosen size is only tested.
-- The design that's folded has the options that were read from the command line, and its tiling, twist and sheet are the ones that get laid out. Where that puts the creases, and their scale, is only tested.
-- Whatever is saved as creases.svg or backlit.svg is that picture of that design's pattern. A `fold` only succeeds once it has saved both. Drawing the pictures, and saving them under those names in the folder that was asked for, are only tested.
+- A design is only refused for having no mountains and valleys when no choice of them passes the vertex test all over one block of the tiling. The block is two repeats each way, and is copied across the sheet, so longer patterns aren't covered. Building the block, and working out the pleats' angle, are only tested.
+- A design is only refused for colliding when no directions for that block pass the vertex test, fold every pleat back and forth, and meet the trial piece's stacking rules. Working out those rules is only tested: laying out and folding the piece, measuring its overlaps, and seeing at once that some facet would have to pass through a fold.
+- The first directions that are found are kept if they meet the stacking rules. Any that replace them pass the vertex test and fold every pleat back and forth.
+- Unless its creases cross, a design is refused for narrow pleats just when one measures under 0.5 mm at the chosen width, by more than rounding. Measuring the pleats, and telling which twists cross, are only tested.
+- A suggestion is tried before it's made: each whole twist in its range, both ways, or its lower count of repeats. That `fold` then accepts it, and that no wider range or higher count would work, are only tested. Fractions of a degree aren't covered, and `list` only tries 5 repeats on 180 mm.
+- Any two widths that are accepted get the same pattern, with the same mountains and valleys. A design that's accepted at one width is only refused at another for its narrow pleats.
+- The design that's folded has the options that were read from the command line, and is laid out with that tiling, shrink, twist and shape of sheet. That the creases land in the right places, with the right number of repeats, is only tested.
+- The two pictures that are saved are drawn from that design, each in its own file. A `fold` that runs to its end has saved both, and printed the warning about collisions. The files' names and folder are only tested.
 - Nothing on disk is touched unless the design was accepted. Then no file is saved or removed but the two pictures. That a link can't lead a save elsewhere is only tested.
-- A `fold` that succeeds prints the warning about collisions.
 
-Checked on every run, with a proof that the check isn't skipped:
-- The directions that get laid out pass the vertex test at every corner of the repeat.
-- They also meet the stacking rules that were worked out for the trial piece. The search for an order of layers never gives up, and either its answer or its reasons why there's none are checked.
+Checked on every run, before anything is saved. It's proved that these checks aren't skipped:
+- The chosen directions pass the vertex test at every corner of the block.
+- They also meet the trial piece's stacking rules. The search for an order of layers has no limit at which it gives up. If it finds an order, that's checked, and if it finds none, its reasons are.
 - Wherever creases end inside the finished sheet, mountains and valleys differ by exactly two. It's proved that this check counts every crease. Telling which ends are on the sheet's edge is only tested, and so is that the sheet has all of its creases: a blank one would pass.
-- Those vertices have equal alternating sums, to 0.0001°, and no jammed angle. That measuring is only tested.
+
+Every run also measures the angles at those vertices, for equal alternating sums, to 0.0001°, and no jammed angle. That check is only tested.
 
 Only tested, on random designs of up to three repeats and of any width, with the pictures read back:
 - A design is accepted or refused as a plain model says, and its creases are where the model puts them.

@@ -1,0 +1,128 @@
+#!/usr/bin/env python3
+# Prints the built program's crease patterns from a real viewer, at 100% with its default margins,
+# and measures the PDFs. Only a viewer can tell what it does to fit a page on the paper.
+import base64
+import json
+import os
+import re
+import shutil
+import subprocess
+import sys
+import zlib
+from pathlib import Path
+
+MM_PER_INCH = 25.4
+A4, A3 = (210, 297), (297, 420)
+
+
+# Chromium's command line can't choose the paper, so this drives it by its debugging pipes.
+class Viewer:
+    def __enter__(self):
+        here = Path.cwd()
+        self.process = subprocess.Popen(
+            ["sh", "-c", 'exec timeout 300 chromium "$@" 3<&0 4>&1 >/dev/null 2>&1', "sh",
+             "--headless", "--no-sandbox", "--disable-gpu", "--disable-background-networking",
+             "--remote-debugging-pipe", f"--user-data-dir={here / 'profile'}"],
+            env={**os.environ, "HOME": str(here)}, stdin=subprocess.PIPE, stdout=subprocess.PIPE)
+        self.unread, self.events, self.tab = bytearray(), [], {}
+        target = self.call("Target.createTarget", url="about:blank")
+        self.tab = self.call("Target.attachToTarget", flatten=True, **target)
+        self.call("Page.enable")
+        return self
+
+    def __exit__(self, *_):
+        self.process.communicate()  # It quits when its pipe is closed.
+
+    def receive(self):
+        piece = self.unread
+        while b"\0" not in piece:
+            piece = self.process.stdout.read1()
+            assert piece, "Chromium has stopped"
+            self.unread += piece
+        message, _, self.unread = self.unread.partition(b"\0")
+        message = json.loads(message)
+        self.events.append(message.get("method"))
+        return message
+
+    def call(self, method, **params):
+        request = {"id": 1, "method": method, "params": params, **self.tab}
+        self.process.stdin.write(json.dumps(request).encode() + b"\0")
+        self.process.stdin.flush()
+        while "id" not in (reply := self.receive()):
+            pass
+        assert "result" in reply, reply
+        return reply["result"]
+
+    def show(self, options):
+        subprocess.run([os.environ["PROGRAM"], "fold", *options.split(), "-o", "out"],
+                       check=True, stdout=subprocess.DEVNULL)
+        self.events.clear()
+        self.call("Page.navigate", url=Path("out/creases.svg").resolve().as_uri())
+        while "Page.loadEventFired" not in self.events:
+            self.receive()
+
+    def print_on(self, paper):
+        across, down = (side / MM_PER_INCH for side in paper)
+        reply = self.call("Page.printToPDF", scale=1, paperWidth=across, paperHeight=down)
+        return base64.b64decode(reply["data"])
+
+
+# Yields the color of each path that's stroked on the first page, and its subpaths. Those are lists
+# of points, in millimeters from the paper's bottom left corner.
+def strokes(pdf):
+    number = re.search(rb"/Contents (\d+) 0 R", pdf)[1]
+    start = re.search(rb"\n%s 0 obj.*?stream\n" % number, pdf, re.S).end()
+    content = zlib.decompressobj().decompress(pdf[start:]).decode("latin-1")
+
+    place, color, saved, path = (MM_PER_INCH / 72, MM_PER_INCH / 72, 0, 0), None, [], []
+    for operands, operator in re.findall(r"((?:-?[\d.]+ )*)([A-Za-z*]+)\s", content):
+        values = [float(word) for word in operands.split()]
+        wide, tall, left, bottom = place
+        if operator == "q":
+            saved.append((place, color))
+        elif operator == "Q":
+            place, color = saved.pop()
+        elif operator == "cm":
+            a, b, c, d, x, y = values
+            assert b == c == 0, "the page is turned"
+            place = (wide * a, tall * d, left + wide * x, bottom + tall * y)
+        elif operator == "RG":
+            color = "#" + "".join(f"{round(255 * part):02x}" for part in values)
+        elif operator == "m":
+            path.append([values])
+        elif operator == "l":
+            path[-1].append(values)
+        elif operator == "re":
+            x, y, across, down = values
+            path.append([(x, y), (x + across, y + down)])
+        elif operator in ("S", "f", "f*", "n"):
+            if operator == "S":
+                yield color, [[(left + wide * x, bottom + tall * y) for x, y in part]
+                              for part in path]
+            path = []
+
+
+def check_size(viewer, width, shape, papers):
+    viewer.show(f"square -w {width} --sheet {shape}")
+    for paper in papers:
+        pdf, case = viewer.print_on(paper), f"a {shape} of {width} mm on {paper}"
+        pages = len(re.findall(rb"/Type /Page\b", pdf))
+        assert pages == 1, f"{case} takes {pages} pages"
+
+        [[corners]] = [path for color, path in strokes(pdf) if color == "#222222"]
+        xs, ys = zip(*corners)
+        across, down = max(xs) - min(xs), max(ys) - min(ys)
+        height = width if shape == "square" else width * 3 ** 0.5 / 2
+        assert max(abs(across - width), abs(down - height)) <= 0.5, \
+            f"{case} prints at {across:.1f} by {down:.1f}"
+        assert all(0 < x < paper[0] and 0 < y < paper[1] for x, y in corners), f"{case} is cut off"
+
+
+if not shutil.which("chromium"):
+    Path(os.environ["SKIP_FILE"]).write_text("Chromium isn't installed")
+    sys.exit(0)
+
+with Viewer() as viewer:
+    check_size(viewer, 150, "square", [A4])
+    check_size(viewer, 180, "square", [A4])
+    check_size(viewer, 280, "square", [A3])

@@ -4,6 +4,7 @@
 import base64
 import json
 import os
+import random
 import re
 import shutil
 import subprocess
@@ -12,7 +13,9 @@ import zlib
 from pathlib import Path
 
 MM_PER_INCH = 25.4
-A4, A3 = (210, 297), (297, 420)
+
+# Letter, Tabloid, and A4 to A0.
+PAPERS = [(215.9, 279.4), (279.4, 431.8), (210, 297), (297, 420), (420, 594), (594, 841), (841, 1189)]
 
 
 # Chromium's command line can't choose the paper, so this drives it by its debugging pipes.
@@ -102,9 +105,16 @@ def strokes(pdf):
             path = []
 
 
-def check_size(viewer, width, shape, papers):
+# The page's own size, and each usual paper that holds it, either way up.
+def papers_for(width):
+    across, down = max(width, 180) + 16, max(width, 180) + 40
+    papers = [(across, down)] + PAPERS + [paper[::-1] for paper in PAPERS]
+    return [paper for paper in papers if paper[0] >= across and paper[1] >= down]
+
+
+def check_size(viewer, width, shape):
     viewer.show(f"square -w {width} --sheet {shape}")
-    for paper in papers:
+    for paper in papers_for(width):
         pdf, case = viewer.print_on(paper), f"a {shape} of {width} mm on {paper}"
         pages = len(re.findall(rb"/Type /Page\b", pdf))
         assert pages == 1, f"{case} takes {pages} pages"
@@ -123,6 +133,10 @@ if not shutil.which("chromium"):
     sys.exit(0)
 
 with Viewer() as viewer:
-    check_size(viewer, 150, "square", [A4])
-    check_size(viewer, 180, "square", [A4])
-    check_size(viewer, 280, "square", [A3])
+    # The pages for 194 and 281 mm are exactly as wide as A4 and A3.
+    for width in [150, 180, 280, 50, 181, 194, 281, 700]:
+        check_size(viewer, width, "square")
+
+    rng = random.Random(1)
+    for _ in range(8):
+        check_size(viewer, rng.randint(50, 700), rng.choice(["square", "hexagon"]))

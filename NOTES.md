@@ -16,7 +16,7 @@
 10. Any twist or count of repeats that's suggested to me is accepted when I change just that.
 11. A sheet of up to 4 repeats, and the middle 4 repeats of a larger one, can always be stacked with the directions that are printed.
 12. I'm only told that layers would collide when no allowed directions stack the trial piece.
-13. Printed at 100%, my sheet is as wide as I asked, and all of it is on the page, clear of the words.
+13. Printed at 100%, my sheet is as wide as I asked, and all of it is on the page, clear of the words. On any paper that holds the page, it takes one page and is true to 0.5 mm, without my changing the margins.
 14. The width never changes which creases are mountains and which are valleys.
 
 ## Other rules

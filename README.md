@@ -36,6 +36,8 @@ The directions don't depend on the repeats, the sheet or its width, so a small p
 
 Another width gives the same design, enlarged or reduced, with the same mountains and valleys and the same backlit.svg. Up to 180 mm, creases.svg has a page of 196 by 220 mm, which fits A4 or Letter. A wider sheet gets a page 16 mm wider and 40 mm taller than its width. Lines are 0.35 mm thick, or finer where the printed pattern is crowded. Pleats have to be 0.5 mm across as they're printed, so a fine design can be refused on small paper.
 
+Print creases.svg at 100%, on any paper that holds its page, and leave the margins as they are. Its size is only tested in Chromium, printing to PDF. **If you print from any other viewer, measure the sheet before you fold it.**
+
 The square tiling with a twist of 0 gives plain pleats. Pleat the sheet back and forth along all the upright lines, and then pleat that folded sheet along the level ones.
 
 Too large a twist makes creases cross, and for most tilings too small a twist leaves no mountains and valleys that pass the local tests, or none whose layers don't collide. These are refused, with a range to try. So is a design with a pleat under 0.5 mm across, and if fewer repeats would be accepted, that refusal gives the most that would. The exit code is 1 for a refusal, 2 for a wrong option, 3 if a picture can't be saved and 101 if the summary can't be printed.
@@ -85,6 +87,7 @@ Only tested, on fixed samples:
 - The search for the first directions ends quickly for every tiling and angle, and every pleat folds back and forth.
 - The trial ends quickly for the thickest stacks, plain square pleats are kept, and the middle 4 repeats of a larger sheet stack.
 - Each layer darkens a spot. test/viewer.py also checks in Chromium, if it's installed, that a spot's shade depends only on its layers and matches the legend. No other viewer is tested.
-- At each width from 50 to 700 mm, either sheet prints that wide, on the page and clear of the words.
+- At each width from 50 to 700 mm, either sheet is drawn that wide, on the page and clear of the words.
+- test/printer.py prints 16 widths to PDF from Chromium, if it's installed, with the default margins. Each takes one page and is true to 0.5 mm, on paper of the page's own size, and on each of Letter, Tabloid and A4 to A0 that holds it.
 - The page's size, the lines' thickness, the folded size and the legends are right, and the warning can be read on both pictures.
 - A failing disk, a power cut or a second run never leaves one design's view beside another's creases.

@@ -11,12 +11,16 @@ const places = 6
 // The usual width of a line, in millimeters.
 const full_width = 0.35
 
+// The page has its own margins. A browser would add more, and shrink the page to fit inside them.
+const print_style: Html = "<style>@page \{ margin: 0 }</style>"
+
 pub fn draw(title: Str, pattern: Pattern, sheet_width: Width = sheet.usual_width) -> Text {
   zoom = sheet.enlargement(sheet_width)
   outline = svg.points(pattern.sheet.map(corner => corner * zoom), places)
 
   // The dashed lines go on top, so that both kinds show where they overlap.
   picture: Html = """
+    {print_style}
     {creases(pattern, zoom, :mountain)}
     {creases(pattern, zoom, :valley)}
     <polygon class="sheet" fill="none" stroke="#222" stroke-width="{full_width}" points="{outline}"/>

@@ -447,3 +447,30 @@ test "wider paper gets the same mountains and valleys, and the same view" (seed:
     }
   })
 }
+
+test "a refusal names wider paper, or what list offers, where those would help" with scenarios {
+  set_time_limit(120s)
+  too_narrow = "some creases would be less than 0.5 mm apart."
+  (options, message) = each(
+    (
+      "truncated-trihexagonal -s 50 -t 0 -r 30",
+      "the layers would collide at this shrink and twist. With 5 repeats on 180 mm, try a twist of 25° to 52° either way.",
+    ),
+    (
+      "truncated-trihexagonal -t 47 -w 150",
+      "{too_narrow} Try a twist of 20° to 45° either way. At most 4 repeats would fit. It would fit on paper 177 mm wide.",
+    ),
+    (
+      "square -s 10 -t 0 -r 140",
+      "{too_narrow} At most 36 repeats would fit. It would fit on paper 700 mm wide.",
+    ),
+    ("square -s 10 -t 0 -r 141", "{too_narrow} At most 36 repeats would fit."),
+    ("square -s 0.2 -t 0", "{too_narrow} Try a shrink nearer 50."),
+    ("triangle -s 98 -t 60 -w 60", "{too_narrow} It would fit on paper 258 mm wide."),
+  )
+
+  with_tool(() => {
+    expect run_command("fold {options} -o out")
+      == CommandResult { exit_code: 1, stderr: "twistfold: {message}\n" }
+  })
+}

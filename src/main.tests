@@ -474,3 +474,57 @@ test "a refusal names wider paper, or what list offers, where those would help" 
       == CommandResult { exit_code: 1, stderr: "twistfold: {message}\n" }
   })
 }
+
+fn folds(design: Design) -> Bool {
+  _ = design.pattern() catch Refusal(_) { return false }
+  true
+}
+
+// Takes the first sentence if it begins with those words, and returns the numbers in it.
+fn take_advice(edit sentences: List<Str>, start: Str) -> List<Int>? {
+  if not (try sentences.first()).starts_with(start) { return none }
+  sentences.remove(0).words().filter_map(word => word.trim_suffix("°").to_int())
+}
+
+fn folds_either_way(design: Design, turns: [Int]) -> Bool {
+  turns.all(turn => [turn, -turn].all(signed => folds(Design { ..design, turn: F64(signed) })))
+}
+
+test "all of a refusal's advice works, and it's only general if nothing else helps" (seed: u64) {
+  set_time_limit(120s)
+  var design = samples.any_design(seed)
+  design.repeats *= 1 + Int(seed % 6)
+  _ = design.pattern() catch refusal { return check_advice(refusal, design) }
+}
+
+fn check_advice(refusal: Refusal, design: Design) {
+  message = explain(refusal, design)
+  all = message.split_text(". ").list()[1..]
+  var advice = copy all
+  if take_advice(edit advice, "Try a twist of") is some(turns) {
+    expect folds_either_way(design, turns)
+  }
+
+  if take_advice(edit advice, "At most") is some([repeats]) {
+    expect folds(Design { ..design, repeats })
+      and not folds(Design { ..design, repeats: repeats + 1 })
+  }
+
+  if take_advice(edit advice, "It would fit on paper") is some([width]) {
+    expect folds(Design { ..design, width }) and not folds(Design { ..design, width: width - 1 })
+  } else {
+    expect not folds(Design { ..design, width: 700 })
+  }
+
+  if advice.size == all.size {
+    usual = Design { ..design, repeats: 5, width: 180 }
+    if take_advice(edit advice, "With 5 repeats on 180 mm, try a twist of") is some(numbers) {
+      expect folds_either_way(usual, numbers[2..])
+    } else {
+      expect advice.pop() == "Try a shrink nearer 50."
+      expect usual.working_turns() is none
+    }
+  }
+
+  expect advice.is_empty()
+}

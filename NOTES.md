@@ -1,7 +1,7 @@
 # Notes
 
 ## Open questions
-- Should the 0.5 mm limit on pleats follow the width? Another width is meant to give the same design, but rule 9 comes first, so pleats are measured as they're printed. A design that folds at 180 mm can be refused on smaller paper, and larger paper allows finer designs, up to 700 repeats.
+None.
 
 ## Rules that must always hold
 1. At every vertex inside my sheet, mountains and valleys differ by exactly two.
@@ -13,7 +13,7 @@
 7. I'm never promised more than local foldability.
 8. The square tiling with no twist always gives me directions that I can fold by pleating one way and then the other.
 9. I never get a pleat under 0.5 mm across, whatever the width of my sheet.
-10. Any twist or count of repeats that's suggested to me is accepted when I change just that.
+10. Any twist, count of repeats or width that's suggested to me is accepted when I change just what the suggestion names.
 11. A sheet of up to 4 repeats, and the middle 4 repeats of a larger one, can always be stacked with the directions that are printed.
 12. I'm only told that layers would collide when no allowed directions stack the trial piece.
 13. Printed at 100%, my sheet is as wide as I asked, and all of it is on the page, clear of the words. On any paper that holds the page, it takes one page and is true to 0.5 mm, without my changing the margins.
@@ -32,7 +32,7 @@
 - The piece stacks if each crease folds its own way, no facet passes through a fold, folds along the same line never interlock, and the layers over any one spot have an order. Touching isn't colliding, and an overlap under 0.001 mm deep may count as touching. Today only about a millionth of a millimeter of the piece does.
 - A repeat is the longer of the tiling's two steps, so 3.3.3.4.4 has nearly twice as many squares in a row as repeats.
 - A twist of 0 is allowed where it folds, and gives plain box pleats. The square tiling is then pleated along its upright lines first, with a mountain on the right and the top of each tile. Any other twist, however slight, gets its directions from the search and the trial.
-- `list` and refusals suggest whole degrees, though `fold` takes fractions. `list` assumes the default repeats and width, and a refusal assumes mine. If the twists that work in both directions ever have a gap, the longest run of them is suggested, or the lower of two that tie.
+- `list` and refusals suggest whole degrees, though `fold` takes fractions. `list` assumes the default repeats and width, and a refusal assumes mine unless it names others. If the twists that work in both directions ever have a gap, the longest run of them is suggested, or the lower of two that tie.
 - The backlit view is enlarged to fill its window, and turned so that its rows of repeats run as they do on the sheet. The folded size is measured that way up.
 - Thick designs are shown in thinner paper, so compare shades with a picture's own legend, which has up to twelve swatches. Past about 100 layers, all shades look alike.
 - The legend and the printed thickness come from counting layers along 2,000 lines, so they can miss a speck or a hairline. The shading misses nothing.

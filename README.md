@@ -40,7 +40,12 @@ Print creases.svg at 100%, on any paper that holds its page, and leave the margi
 
 The square tiling with a twist of 0 gives plain pleats. Pleat the sheet back and forth along all the upright lines, and then pleat that folded sheet along the level ones.
 
-Too large a twist makes creases cross, and for most tilings too small a twist leaves no mountains and valleys that pass the local tests, or none whose layers don't collide. These are refused, with a range to try. So is a design with a pleat under 0.5 mm across, and if fewer repeats would be accepted, that refusal gives the most that would. The exit code is 1 for a refusal, 2 for a wrong option, 3 if a picture can't be saved and 101 if the summary can't be printed.
+Too large a twist makes creases cross, and for most tilings too small a twist leaves no mountains and valleys that pass the local tests, or none whose layers don't collide. These are refused, and so is a design with a pleat under 0.5 mm across. After its reason, a refusal gives each of these changes that would be accepted by itself:
+- A range of twists.
+- For narrow pleats, the most repeats.
+- For narrow pleats, the least width of paper, up to 700 mm.
+
+If there are none, it gives the twists that `list` offers for that tiling and shrink, with 5 repeats on 180 mm, or failing that suggests a shrink nearer 50. The exit code is 1 for a refusal, 2 for a wrong option, 3 if a picture can't be saved and 101 if the summary can't be printed.
 
 The pleats' width is the only limit on repeats. On a sheet of 180 mm, at the best shrink and twist, it allows 180 of the square tiling, and from 33 to 117 of the others. Most designs take about a second or less, and up to about 70 MB, even at their most repeats. Those that fold into one thick stack, with a shrink near 50 and hardly any twist, are slower. The largest, `fold square -s 50 -t 0 -r 180`, has 259,920 creases, and takes about 25 seconds and 85 MB. Designs very near it take up to about 45 seconds and 130 MB. The trial adds about a tenth of a second at most. `list` tries every whole twist both ways, which takes up to about two seconds on one core and less on several. A refusal does that for one tiling.
 
@@ -57,7 +62,7 @@ Proved:
 - A design is only refused for colliding when no directions for that block pass the vertex test, fold every pleat back and forth, and meet the trial piece's stacking rules. Working out those rules is only tested: laying out and folding the piece, measuring its overlaps, and seeing at once that some facet would have to pass through a fold.
 - The first directions that are found are kept if they meet the stacking rules. Any that replace them pass the vertex test and fold every pleat back and forth.
 - Unless its creases cross, a design is refused for narrow pleats just when one measures under 0.5 mm at the chosen width, by more than rounding. Measuring the pleats, and telling which twists cross, are only tested.
-- A suggestion is tried before it's made: each whole twist in its range, both ways, or its lower count of repeats. That `fold` then accepts it, and that no wider range or higher count would work, are only tested. Fractions of a degree aren't covered, and `list` only tries 5 repeats on 180 mm.
+- A suggestion is tried before it's made: each whole twist in its range, both ways, or its lower count of repeats. A suggested width is the least that passes the same tests, and there's one whenever 700 mm passes. That `fold` then accepts a suggestion, and that no wider range or higher count would work, are only tested. Fractions of a degree aren't covered, and `list` only tries 5 repeats on 180 mm.
 - Any two widths that are accepted get the same pattern, with the same mountains and valleys. A design that's accepted at one width is only refused at another for its narrow pleats.
 - The design that's folded has the options that were read from the command line, and is laid out with that tiling, shrink, twist and shape of sheet. That the creases land in the right places, with the right number of repeats, is only tested.
 - The two pictures that are saved are drawn from that design, each in its own file. A `fold` that runs to its end has saved both, and printed the warning about collisions. The files' names and folder are only tested.

@@ -208,6 +208,24 @@ pub fn Design.fewer_repeats(self) -> Repeats? {
   if (Design { ..self, repeats: try most }).is_accepted() { most } else { none }
 }
 
+// The least width that would be accepted, with the other choices as they are.
+pub fn Design.least_width(self) -> Width? {
+  claim (result is not none) == (Design { ..self, width: 700 }).is_accepted()
+  claim if result is some(least) {
+    (Design { ..self, width: least }).is_accepted()
+      and every width in 50..least { not (Design { ..self, width }).is_accepted() }
+  }
+
+  // This saves repeating a failed trial at each width. Narrow pleats are refused before the trial.
+  if not (Design { ..self, width: sheet.most_width }).is_accepted() { return none }
+
+  for width in sheet.least_width..sheet.most_width {
+    if (Design { ..self, width }).is_accepted() { return width }
+  }
+
+  sheet.most_width
+}
+
 fn Design.scale(self) -> F64 {
   cell = @tiling.cell()
   F64(sheet.usual_width) / F64(@repeats) / max(cell.across.length(), cell.up.length())

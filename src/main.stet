@@ -143,10 +143,13 @@ fn folded_size(backlit: Backlit, width: Width) -> Text {
 fn list(shrink: Shrink) {
   Console.print("{"tiling".pad_end(24)}{"polygons".pad_end(13)}twists at shrink {shrink}%")
   for tiling in Tiling.all {
-    design = Design { tiling, shrink, turn: 0.0, repeats: usual_repeats, shape: tiling.sheet }
-    turns = working_turns(design) else "none in whole degrees"
+    turns = listed_turns(tiling, shrink) else "none in whole degrees"
     Console.print("{tiling.title().pad_end(24)}{tiling.polygons.pad_end(13)}{turns}")
   }
+}
+
+fn listed_turns(tiling: Tiling, shrink: Shrink) -> Text? {
+  working_turns(Design { tiling, shrink, turn: 0.0, repeats: usual_repeats, shape: tiling.sheet })
 }
 
 fn working_turns(design: Design) -> Text? {
@@ -163,16 +166,26 @@ fn explain(refusal: Refusal, design: Design) -> Text {
     :layers_collide => "the layers would collide at this shrink and twist"
   }
 
-  var message: Text = match working_turns(design) {
-    some(turns) => "{reason}. Try a twist of {turns}."
-    none => "{reason}. Try a shrink nearer 50, or fewer repeats."
+  "{reason}. {advice(refusal, design)}"
+}
+
+fn advice(refusal: Refusal, design: Design) -> Text {
+  var changes = List<Text>()
+  if working_turns(design) is some(turns) { changes.push("Try a twist of {turns}.") }
+  if refusal == :creases_merge {
+    if design.fewer_repeats() is some(most) {
+      changes.push("At most {most.with_noun("repeat", "repeats")} would fit.")
+    }
+
+    if design.least_width() is some(width) {
+      changes.push("It would fit on paper {width} mm wide.")
+    }
   }
 
-  if refusal == :creases_merge and design.fewer_repeats() is some(most) {
-    message.add(" At most {most.with_noun("repeat", "repeats")} would fit.")
-  }
+  if not changes.is_empty() { return changes.join(" ") }
 
-  message
+  turns = listed_turns(design.tiling, design.shrink) else return "Try a shrink nearer 50."
+  "With {usual_repeats} repeats on {sheet.usual_width} mm, try a twist of {turns}."
 }
 
 fn run_fold(tiling: Tiling, options: FoldOptions) -> u8 {

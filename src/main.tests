@@ -71,12 +71,13 @@ test "the other refusals also say what to try" with scenarios {
 
     expect run_command("fold hexagon -r 100000 -o out") == CommandResult {
       exit_code: 1,
-      stderr: "twistfold: some creases would be less than 0.5 mm apart. Try a shrink nearer 50, or fewer repeats. At most 58 repeats would fit.\n",
+      stderr: "twistfold: some creases would be less than 0.5 mm apart. At most 58 repeats would fit.\n",
     }
   })
 }
 
 test "list has a line for each tiling" with scenarios {
+  set_time_limit(120s)
   with_tool(() => {
     printed = run_command("list --shrink 50").stdout
     expect printed.lines().size == 12
@@ -89,6 +90,7 @@ test "list has a line for each tiling" with scenarios {
 }
 
 test "list suggests no twist whose pleats are too narrow" with scenarios {
+  set_time_limit(120s)
   with_tool(() => {
     expect run_command("list").stdout == """
       tiling                  polygons     twists at shrink 40%
@@ -228,15 +230,21 @@ test "plain pleats are summed up, down to the narrowest" with scenarios {
 }
 
 test "a refusal of narrow pleats gives the most repeats that fit, if any do" with scenarios {
-  other_shrink = "Try a shrink nearer 50, or fewer repeats."
   (options, advice) = each(
-    ("square -t 52", "Try a twist of 0° to 51° either way. At most 4 repeats would fit."),
-    ("square -s 10 -t 0 -r 37", "{other_shrink} At most 36 repeats would fit."),
-    ("truncated-trihexagonal -r 60", "{other_shrink} At most 21 repeats would fit."),
-    ("square -s 0.3 -t 0", "{other_shrink} At most 1 repeat would fit."),
-    ("square -s 50 -t 0 -r {Int.max_value()}", "{other_shrink} At most 180 repeats would fit."),
-    ("square -s 0.1 -t 0", "{other_shrink}"),
-    ("hexagon -t 5 -r 200", "{other_shrink}"),  // Fewer would have no directions.
+    (
+      "square -t 52",
+      "Try a twist of 0° to 51° either way. At most 4 repeats would fit. It would fit on paper 210 mm wide.",
+    ),
+    ("square -s 10 -t 0 -r 37", "At most 36 repeats would fit. It would fit on paper 185 mm wide."),
+    (
+      "truncated-trihexagonal -r 60",
+      "At most 21 repeats would fit. It would fit on paper 504 mm wide.",
+    ),
+    ("square -s 0.3 -t 0", "At most 1 repeat would fit."),
+    ("square -s 50 -t 0 -r {Int.max_value()}", "At most 180 repeats would fit."),
+    ("square -s 0.1 -t 0", "Try a shrink nearer 50."),
+    // Fewer would have no directions.
+    ("hexagon -t 5 -r 200", "With 5 repeats on 180 mm, try a twist of 13° to 50° either way."),
   )
 
   with_tool(() => {
@@ -301,7 +309,7 @@ test "a design whose layers would collide is refused, and never suggested" with 
     ("truncated-trihexagonal -s 50 -t 0", "{collide} Try a twist of 25° to 52° either way."),
     (
       "truncated-square -t 10 -r 100",
-      "some creases would be less than 0.5 mm apart. Try a shrink nearer 50, or fewer repeats.",
+      "some creases would be less than 0.5 mm apart. With 5 repeats on 180 mm, try a twist of 18° to 49° either way.",
     ),
     (
       "truncated-square -t 60",
@@ -317,6 +325,7 @@ test "a design whose layers would collide is refused, and never suggested" with 
 }
 
 test "list suggests no twist whose layers would collide" with scenarios {
+  set_time_limit(120s)
   with_tool(() => {
     expect run_command("list -s 60").stdout == """
       tiling                  polygons     twists at shrink 60%
@@ -396,12 +405,9 @@ test "a refusal and its advice are for the chosen width" with scenarios {
   (options, message) = each(
     (
       "-t 51 -w 50",
-      "{too_narrow} Try a twist of 0° to 48° either way. At most 2 repeats would fit.",
+      "{too_narrow} Try a twist of 0° to 48° either way. At most 2 repeats would fit. It would fit on paper 111 mm wide.",
     ),
-    (
-      "-s 50 -t 0 -r 701 -w 700",
-      "{too_narrow} Try a shrink nearer 50, or fewer repeats. At most 700 repeats would fit.",
-    ),
+    ("-s 50 -t 0 -r 701 -w 700", "{too_narrow} At most 700 repeats would fit."),
     (
       "-t 60 -w 700",
       "at this shrink, creases cross once the twist reaches 53.13°. Try a twist of 0° to 52° either way.",

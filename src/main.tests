@@ -534,3 +534,19 @@ fn check_advice(refusal: Refusal, design: Design) {
 
   expect advice.is_empty()
 }
+
+test "a blank sheet is refused, and never suggested" with scenarios {
+  (options, advice) = each(
+    ("-s 90 -t 45", "With 5 repeats on 180 mm, try a twist of 28° to 76° either way."),
+    ("-s 80 -t 75", "Try a twist of 25° to 69° either way."),
+  )
+
+  with_tool(() => {
+    expect run_command("fold triangle {options} -r 1 -o out") == CommandResult {
+      exit_code: 1,
+      stderr: "twistfold: no crease would fall on the sheet. {advice}\n",
+    }
+
+    expect read_file("out/creases.svg") is none and read_file("out/backlit.svg") is none
+  })
+}

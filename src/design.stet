@@ -35,6 +35,9 @@ pub fn Design.pattern(self) -> Pattern {
     inspection.passes(result) and inspection.differ_by_two_everywhere(result)
   }
 
+  // There's always something to fold.
+  claim if succeeds { result.creases.size > 0 }
+
   claim (fails Refusal.creases_cross) == (Twist.of(@shrink, @turn) is none)
 
   // Nobody is told that no directions work when some do.

@@ -40,7 +40,7 @@ Print creases.svg at 100%, on any paper that holds its page, and leave the margi
 
 The square tiling with a twist of 0 gives plain pleats. Pleat the sheet back and forth along all the upright lines, and then pleat that folded sheet along the level ones.
 
-Too large a twist makes creases cross, and for most tilings too small a twist leaves no mountains and valleys that pass the local tests, or none whose layers don't collide. These are refused, and so is a design with a pleat under 0.5 mm across. After its reason, a refusal gives each of these changes that would be accepted by itself:
+Too large a twist makes creases cross, and for most tilings too small a twist leaves no mountains and valleys that pass the local tests, or none whose layers don't collide. These are refused, and so is a design with a pleat under 0.5 mm across, or with no crease on its sheet. After its reason, a refusal gives each of these changes that would be accepted by itself:
 - A range of twists.
 - For narrow pleats, the most repeats.
 - For narrow pleats, the least width of paper, up to 700 mm.
@@ -62,6 +62,7 @@ Proved:
 - A design is only refused for colliding when no directions for that block pass the vertex test, fold every pleat back and forth, and meet the trial piece's stacking rules. Working out those rules is only tested: laying out and folding the piece, measuring its overlaps, and seeing at once that some facet would have to pass through a fold.
 - The first directions that are found are kept if they meet the stacking rules. Any that replace them pass the vertex test and fold every pleat back and forth.
 - Unless its creases cross, a design is refused for narrow pleats just when one measures under 0.5 mm at the chosen width, by more than rounding. Measuring the pleats, and telling which twists cross, are only tested.
+- A pattern that's accepted has at least one crease. That a design is only refused as blank when its sheet has none is only tested.
 - A suggestion is tried before it's made: each whole twist in its range, both ways, or its lower count of repeats. A suggested width is the least that passes the same tests, and there's one whenever 700 mm passes. That `fold` then accepts a suggestion, and that no wider range or higher count would work, are only tested. Fractions of a degree aren't covered, and `list` only tries 5 repeats on 180 mm.
 - Any two widths that are accepted get the same pattern, with the same mountains and valleys. A design that's accepted at one width is only refused at another for its narrow pleats.
 - The design that's folded has the options that were read from the command line, and is laid out with that tiling, shrink, twist and shape of sheet. That the creases land in the right places, with the right number of repeats, is only tested.
@@ -71,7 +72,7 @@ Proved:
 Checked on every run, before anything is saved. It's proved that these checks aren't skipped:
 - The chosen directions pass the vertex test at every corner of the block.
 - They also meet the trial piece's stacking rules. The search for an order of layers has no limit at which it gives up. If it finds an order, that's checked, and if it finds none, its reasons are.
-- Wherever creases end inside the finished sheet, mountains and valleys differ by exactly two. It's proved that this check counts every crease. Telling which ends are on the sheet's edge is only tested, and so is that the sheet has all of its creases: a blank one would pass.
+- Wherever creases end inside the finished sheet, mountains and valleys differ by exactly two. It's proved that this check counts every crease. Telling which ends are on the sheet's edge is only tested, and so is that the sheet has all of its creases.
 
 Every run also measures the angles at those vertices, for equal alternating sums, to 0.0001°, and no jammed angle. That check is only tested.
 

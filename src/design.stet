@@ -21,7 +21,7 @@ pub data Design {
   width: Width = sheet.usual_width,
 }
 
-pub type Refusal = creases_cross | creases_merge | no_directions | layers_collide
+pub type Refusal = creases_cross | creases_merge | no_directions | layers_collide | no_creases
 
 // Nobody can fold a pleat that's narrower than this, in millimeters.
 pub const least_gap = 0.5
@@ -89,15 +89,16 @@ pub fn Design.pattern(self) -> Pattern {
       and identical(outline, @shape.outline()[..])
   }
 
-  // The width has no say in the layout, in its directions or in whether it has any.
+  // The width has no say in the layout, in its directions, or in whether it has any or is blank.
   claim if Twist.of(@shrink, @turn) is some(twist) and not (fails Refusal.creases_merge) {
     at_180 = Design { ..self, width: 180 }
     laid_out = Layout { repeat: Repeat(@tiling), twist, scale: at_180.scale() }
     if succeeds {
       at_180.folds(laid_out) returns chosen
+        and laid_out.has_crease_on(@shape.outline())
         and identical(result, laid_out.pattern(chosen, @shape.outline()))
     } else {
-      at_180.folds(laid_out) fails _
+      at_180.folds(laid_out) fails _ or not laid_out.has_crease_on(@shape.outline())
     }
   }
 
@@ -125,7 +126,9 @@ pub proof fn width_only_refuses_narrow_pleats(design: Design, width: Width) {
 // Everything that can refuse a design is here, and none of it takes longer for more repeats.
 fn Design.plan(self) -> (Layout, List<Folds>) {
   layout = @layout()
-  (layout, @folds(layout))
+  folds = @folds(layout)
+  if not layout.has_crease_on(@shape.outline()) { fail Refusal.no_creases }
+  (layout, folds)
 }
 
 fn Design.layout(self) -> Layout {
@@ -195,7 +198,7 @@ fn longest_run(works: [Bool]) -> (Int, Int)? {
 }
 
 // The most repeats below this design's that would be accepted, with the other choices as they are.
-// More repeats only narrow the pleats, so no count is accepted after one that's refused.
+// More repeats only narrow the pleats, so no count is accepted after one that's too narrow.
 pub fn Design.fewer_repeats(self) -> Repeats? {
   claim if result is some(repeats) {
     repeats < @repeats and (Design { ..self, repeats }).is_accepted()
@@ -207,7 +210,8 @@ pub fn Design.fewer_repeats(self) -> Repeats? {
     most = repeats
   }
 
-  // The directions don't depend on the count, so they only need trying once.
+  // The directions don't depend on the count, so they only need trying once. And if this sheet is
+  // blank then so is any with fewer repeats, since that shows just its middle.
   if (Design { ..self, repeats: try most }).is_accepted() { most } else { none }
 }
 

@@ -9,12 +9,30 @@ import ./samples { accepted_design, any_design }
 import ./stack_model
 
 const usual = Design { tiling: :hexagon, shrink: 40.0, turn: 30.0, repeats: 2, shape: :square }
+const blank = Design { tiling: :triangle, shrink: 90.0, turn: 45.0, repeats: 1, shape: :hexagon }
 
 test "each kind of refusal" {
   expect Design { ..usual, turn: 54.0 }.pattern() fails :creases_cross
   expect Design { ..usual, turn: 5.0 }.pattern() fails :no_directions
   expect Design { ..usual, turn: 53.13 }.pattern() fails :creases_merge
   expect Design { ..usual, tiling: :truncated_square, turn: 17.0 }.pattern() fails :layers_collide
+  expect blank.pattern() fails :no_creases
+}
+
+test "a blank sheet is the last reason to refuse a design" {
+  (shrink, turn, reason) =
+    each((90.0, 84.0, Refusal.creases_merge), (99.0, 20.0, Refusal.no_directions))
+  design = Design { ..blank, shrink, turn }
+  expect model.is_blank(design) and design.refusal() == reason
+}
+
+// The triangle tiling has the only facet that can hold a whole sheet, so random designs seldom do.
+test "a large middle facet is refused just when the model's sheet is blank" (seed: u64) {
+  var rng = random.new(seed)
+  shrink = 75.0 + 25.0 * rng.float()
+  design = Design { ..blank, shrink, turn: 180.0 * rng.float() - 90.0, shape: each(Shape.all) }
+  expect (design.refusal() == :no_creases)
+    == (model.is_blank(design) and stack_model.refusal(design) == :no_creases)
 }
 
 test "extreme numbers are refused before any work is done" {
@@ -102,7 +120,8 @@ test "the repeats and twists that are suggested are just those that the model ac
 
   var most: Repeats? = none
   for repeats in 1..design.repeats {
-    if model.local_refusal(Design { ..design, repeats }) is none { most = repeats }
+    fewer = Design { ..design, repeats }
+    if model.local_refusal(fewer) is none and not model.is_blank(fewer) { most = repeats }
   }
 
   if most is not none and not stack_model.can_stack(design) { most = none }
@@ -114,7 +133,11 @@ test "the repeats and twists that are suggested are just those that the model ac
     is_suggested = turns is some((low, high)) and low <= degrees.abs() <= high
     refusal = turned.plan_refusal()
     expect is_suggested == (refusal is none)
-    expect model.local_refusal(turned) == if refusal == :layers_collide { none } else { refusal }
+    expect model.local_refusal(turned)
+      == if refusal is some(:layers_collide | :no_creases) { none } else { refusal }
+    if refusal is none | some(:no_creases) {
+      expect model.is_blank(turned) == (refusal == :no_creases)
+    }
   }
 
   if turns is some((low, _)) {

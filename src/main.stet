@@ -164,6 +164,7 @@ fn explain(refusal: Refusal, design: Design) -> Text {
     :creases_merge => "some creases would be less than {least_gap} mm apart"
     :no_directions => "no mountains and valleys pass the local folding tests at so small a twist"
     :layers_collide => "the layers would collide at this shrink and twist"
+    :no_creases => "no crease would fall on the sheet"
   }
 
   "{reason}. {advice(refusal, design)}"

@@ -55,7 +55,14 @@ pub fn creases(design: Design) -> List<Segment> {
     .filter_map(line => line.clip(sheet))
 }
 
-// The first three reasons to refuse a design. src/stack_model.tests adds the last.
+// A crease that only touches the sheet's edge doesn't count. No facet is as wide as three repeats,
+// so a larger sheet needn't be drawn.
+pub fn is_blank(design: Design) -> Bool {
+  sheet = printed_sheet(design)
+  design.repeats < 3 and creases(design).all(line => plane.depth(sheet, line.middle()) < 1e-9)
+}
+
+// The first three reasons to refuse a design. src/stack_model.tests adds the others.
 pub fn local_refusal(design: Design) -> Refusal? {
   var narrowest = F64.infinity(), widest_angle = 0.0
   for pleat in pleats(design, 1) {

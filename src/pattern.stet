@@ -33,6 +33,8 @@ pub data Layout { repeat: Repeat, twist: Twist, scale: F64 }
 pub const edge_tolerance = 1e-9
 
 pub fn Layout.pattern(self, folds: [Folds], sheet: [Point]) -> Pattern {
+  claim if folds.size == @repeat.corners.size and @has_crease_on(sheet) { result.creases.size > 0 }
+
   var pattern = Pattern {
     sheet,
     creases: [],
@@ -41,10 +43,22 @@ pub fn Layout.pattern(self, folds: [Folds], sheet: [Point]) -> Pattern {
     middle_factor: @middle_factor(),
   }
 
+  // Until a crease is added, the spot that's known to have one is still ahead.
+  spec known = if folds.size == @repeat.corners.size { @creased_spot(sheet) } else { none }
   (columns, rows) = @reach(sheet)
   for row in -rows..=rows {
+    invariant if pattern.creases.is_empty() and known is some(at) { row <= at.row }
+
     for column in -columns..=columns {
+      invariant if pattern.creases.is_empty() and known is some(at) {
+        (row, column) <= (at.row, at.column)
+      }
+
       for corner, fold in folds {
+        invariant if pattern.creases.is_empty() and known is some(at) {
+          (row, column, corner) <= (at.row, at.column, at.corner)
+        }
+
         spot = Spot { corner, column, row }
         pattern.add_crease(@line(spot, @repeat.around_tile(spot)), fold.side)
         pattern.add_crease(@line(spot, @repeat.across_side(spot)), fold.end)
@@ -54,6 +68,34 @@ pub fn Layout.pattern(self, folds: [Folds], sheet: [Point]) -> Pattern {
   }
 
   pattern
+}
+
+pub fn Layout.has_crease_on(self, sheet: [Point]) -> Bool { @creased_spot(sheet) is not none }
+
+// A sheet with any crease has one around its middle facet, so this only looks near the origin.
+fn Layout.creased_spot(self, sheet: [Point]) -> Spot? {
+  claim if result is some(spot) {
+    -1 <= spot.row <= 1
+      and -1 <= spot.column <= 1
+      and 0 <= spot.corner < @repeat.corners.size
+      and @owns_crease_on(spot, sheet)
+  }
+
+  for row in -1..=1 {
+    for column in -1..=1 {
+      for corner in 0..@repeat.corners.size {
+        spot = Spot { corner, column, row }
+        if @owns_crease_on(spot, sheet) { return spot }
+      }
+    }
+  }
+
+  none
+}
+
+fn Layout.owns_crease_on(self, spot: Spot, sheet: [Point]) -> Bool {
+  on_sheet(@line(spot, @repeat.around_tile(spot)), sheet) is not none
+    or on_sheet(@line(spot, @repeat.across_side(spot)), sheet) is not none
 }
 
 pub fn Layout.patch(self, sheet: [Point]) -> Patch {
@@ -128,10 +170,14 @@ fn Layout.middle_factor(self) -> Point {
 
 // How many columns and rows of repeats it takes to cover the sheet, on each side of the origin.
 fn Layout.reach(self, sheet: [Point]) -> (Int, Int) {
+  claim result.0 >= 2 and result.1 >= 2
+
   cell = @repeat.cell
   area = cell.across.cross(cell.up) * @scale
   var columns = 0.0, rows = 0.0
   for corner in sheet {
+    invariant not (columns < 0.0 or rows < 0.0)
+
     columns = max(columns, corner.cross(cell.up).abs() / area)
     rows = max(rows, corner.cross(cell.across).abs() / area)
   }

@@ -51,6 +51,7 @@ pub fn accepted_design(seed: u64) -> Design {
   var rng = random.new(seed)
   loop {
     design = draw_tried_design(edit rng)
+    if model.is_blank(design) { continue }
     _ = design.pattern() catch :layers_collide { continue }
     return design
   }

@@ -43,7 +43,8 @@ fn scale(design: Design, repeats: Int) -> F64 {
 
 pub fn refusal(design: Design) -> Refusal? {
   if model.local_refusal(design) is some(reason) { return reason }
-  if can_stack(design) { none } else { :layers_collide }
+  if not can_stack(design) { return :layers_collide }
+  if model.is_blank(design) { :no_creases } else { none }
 }
 
 // Whether any allowed directions stack the trial piece. If its middle can't be stacked then nor can

@@ -199,3 +199,8 @@ test "patterns that print equally crowded have equally fine lines" {
   page = elements(draw("", sample(:square, :square, scale: 900.0 / F64(width)), width))
   expect crease_thicknesses(page).all(thickness => 0.13 < thickness < 0.14)
 }
+
+test "a dense pattern's lines are still thick enough to print" {
+  design = Design { tiling: :square, shrink: 40.0, turn: 30.0, repeats: 90, shape: :square }
+  expect crease_thicknesses(elements(draw("", design.pattern()))) == [0.1, 0.1]
+}

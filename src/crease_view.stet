@@ -60,6 +60,8 @@ fn line_width(pattern: Pattern, zoom: F64) -> F64 {
 
 // Valleys are dashed, so that a print in black and white still works.
 fn lines(direction: Direction, width: F64, path: Str) -> Html {
+  proved require width >= 0.1
+
   (color, dashes) = match direction {
     :mountain => ("#c62828", "none")
     :valley => ("#1565c0", "{(4.0 * width).to_fixed(4)} {(3.0 * width).to_fixed(4)}")

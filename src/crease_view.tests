@@ -4,7 +4,7 @@ import ./inspection
 import ./pattern { Crease }
 import ./pictures { Element, elements, numbers }
 import ./plane { Bounds, Point, Segment }
-import ./samples { accepted_design, sample }
+import ./samples { accepted_design, crowded_design, sample }
 import ./sheet { Shape }
 import ./tiling { Tiling }
 
@@ -105,11 +105,21 @@ test "no crease is hidden, and every facet keeps some bare paper" (seed: u64) {
   pattern = design.pattern()
   page = elements(draw("", pattern, design.width))
   expect hidden_creases(page) == 0
+  expect_printable_lines(page, pattern, design.width)
+}
 
-  for path in page.filter(part => part.name == "path" and not part.is_legend) {
+test "however crowded, lines are at least 0.1 mm and leave bare paper in every facet" (seed: u64) {
+  set_time_limit(120s)
+  design = crowded_design(seed)
+  pattern = design.pattern()
+  expect_printable_lines(elements(draw("", pattern, design.width)), pattern, design.width)
+}
+
+fn expect_printable_lines(page: [Element], pattern: Pattern, width: Width) {
+  for thickness in crease_thicknesses(page) {
     for facet in pattern.facets {
-      room = 2.0 * plane.depth(facet, plane.center(facet)) * F64(design.width) / 180.0
-      expect path.number("stroke-width") < room
+      room = 2.0 * plane.depth(facet, plane.center(facet)) * F64(width) / 180.0
+      expect 0.1 <= thickness < room
     }
   }
 }

@@ -50,11 +50,33 @@ pub fn tried_design(seed: u64) -> Design {
 pub fn accepted_design(seed: u64) -> Design {
   var rng = random.new(seed)
   loop {
-    design = draw_tried_design(edit rng)
-    if model.is_blank(design) { continue }
-    _ = design.pattern() catch :layers_collide { continue }
-    return design
+    design = draw_design(edit rng)
+    if is_accepted(design) { return design }
   }
+}
+
+// An accepted design with any number of repeats, and often the most that fit. It's on small paper,
+// so that it's crowded without being slow. Half of them have about a thousand facets or more.
+pub fn crowded_design(seed: u64) -> Design {
+  var rng = random.new(seed)
+  is_dense = rng.below(2) == 0
+  loop {
+    var design = Design { ..draw_design(edit rng), width: 50 + rng.below(20) }
+    facets_per_cell = design.tiling.cell().tiles.sum(tile => tile.sides)
+    if is_dense { design.repeats = (1500 / facets_per_cell).isqrt() }
+    if not is_accepted(design) { continue }
+
+    var most = design.repeats
+    while model.local_refusal(Design { ..design, repeats: most + 1 }) is none { most += 1 }
+    spare = if rng.below(3) == 0 { 0 } else { rng.below(most - design.repeats + 1) }
+    return Design { ..design, repeats: most - spare }
+  }
+}
+
+fn is_accepted(design: Design) -> Bool {
+  if model.local_refusal(design) is not none or model.is_blank(design) { return false }
+  _ = design.pattern() catch :layers_collide { return false }
+  true
 }
 
 fn draw_tried_design(edit rng: random.Rng) -> Design {

@@ -18,7 +18,7 @@ None.
 12. I'm only told that layers would collide when no allowed directions stack the trial piece.
 13. Printed at 100%, my sheet is as wide as I asked, and all of it is on the page, clear of the words. On any paper that holds the page, it takes one page and is true to 0.5 mm, without my changing the margins.
 14. The width never changes which creases are mountains and which are valleys.
-15. Every sheet that's saved has creases.
+15. Every sheet that's saved has creases, and none is thinner than 0.1 mm.
 
 ## Other rules
 - The sheet is a whole number of millimeters wide, from 50 to 700, and 180 unless I choose. A hexagon is measured from corner to corner.
@@ -26,7 +26,7 @@ None.
 - backlit.svg and the printed thickness are the same at every width. The folded size is that of my own sheet, to the nearest millimeter.
 - A pleat's width is the least distance between two of its opposite creases, at the size that it's printed and before the sheet's edge cuts it. So that exactly 0.5 mm is accepted, a trillionth of a millimeter is allowed for rounding.
 - A refusal gives the first reason that applies: creases cross, a pleat is too narrow, no directions pass the local tests, the layers would collide, or no crease would fall on the sheet. A crease that only touches the sheet's edge, or runs along it, isn't on the sheet.
-- Lines are 0.35 mm thick. They get finer to leave bare paper in a narrow pleat, and a dense pattern's can be finer still. Both are judged at the printed size. Where they meet, a valley's dashes lie on top of the mountain.
+- Lines are 0.35 mm thick. They get finer to leave bare paper in a narrow pleat, and a dense pattern's can be finer still, down to 0.1 mm. Both are judged at the printed size. Where they meet, a valley's dashes lie on top of the mountain.
 - Mountains and valleys repeat after every two repeats of the tiling. A design that can't repeat is refused, even on a sheet so small that it leaves out the part that won't fold.
 - Every pleat folds back and forth, with a valley opposite each of its mountains. Where that leaves a choice, a side folds as most of its tile's have so far, starting with mountains on the largest tiles. Those directions are kept if the trial piece stacks with them, and otherwise any that stack it will do, even if a tile's sides are mixed. The same tiling, shrink and twist always give the same directions.
 - The trial piece has the design's tiling, shrink and twist, with 4 repeats on a square sheet of 180 mm, whatever repeats, sheet and width were asked for. The 0.5 mm limit doesn't apply to it.

@@ -34,7 +34,7 @@ The directions don't depend on the repeats, the sheet or its width, so a small p
 | `-w`, `--width` | The paper's width in millimeters, a whole number from 50 to 700. A hexagon is measured from corner to corner | 180 |
 | `-o`, `--out` | The folder for the pictures, which replace any that are there | required |
 
-Another width gives the same design, enlarged or reduced, with the same mountains and valleys and the same backlit.svg. Up to 180 mm, creases.svg has a page of 196 by 220 mm, which fits A4 or Letter. A wider sheet gets a page 16 mm wider and 40 mm taller than its width. Lines are 0.35 mm thick, or finer where the printed pattern is crowded. Pleats have to be 0.5 mm across as they're printed, so a fine design can be refused on small paper.
+Another width gives the same design, enlarged or reduced, with the same mountains and valleys and the same backlit.svg. Up to 180 mm, creases.svg has a page of 196 by 220 mm, which fits A4 or Letter. A wider sheet gets a page 16 mm wider and 40 mm taller than its width. Lines are 0.35 mm thick, or as fine as 0.1 mm where the printed pattern is crowded. Pleats have to be 0.5 mm across as they're printed, so a fine design can be refused on small paper.
 
 Print creases.svg at 100%, on any paper that holds its page, and leave the margins as they are. Its size is only tested in Chromium, printing to PDF. **If you print from any other viewer, measure the sheet before you fold it.**
 
@@ -63,6 +63,7 @@ Proved:
 - The first directions that are found are kept if they meet the stacking rules. Any that replace them pass the vertex test and fold every pleat back and forth.
 - Unless its creases cross, a design is refused for narrow pleats just when one measures under 0.5 mm at the chosen width, by more than rounding. Measuring the pleats, and telling which twists cross, are only tested.
 - A pattern that's accepted has at least one crease. That a design is only refused as blank when its sheet has none is only tested.
+- The thickness that's chosen for a crease is never under 0.1 mm.
 - A suggestion is tried before it's made: each whole twist in its range, both ways, or its lower count of repeats. A suggested width is the least that passes the same tests, and there's one whenever 700 mm passes. That `fold` then accepts a suggestion, and that no wider range or higher count would work, are only tested. Fractions of a degree aren't covered, and `list` only tries 5 repeats on 180 mm.
 - Any two widths that are accepted get the same pattern, with the same mountains and valleys. A design that's accepted at one width is only refused at another for its narrow pleats.
 - The design that's folded has the options that were read from the command line, and is laid out with that tiling, shrink, twist and shape of sheet. That the creases land in the right places, with the right number of repeats, is only tested.
@@ -87,7 +88,7 @@ Only tested, on random designs of up to three repeats and of any width, with the
 - The backlit view is the sheet reflected in every crease, with nothing torn, stretched or lost.
 - Its rows hang level, and the memory for it doesn't depend on how thick it is.
 - The count of layers misses no thickness that covers a spot 1/600 of the sheet's width across, which is 0.3 mm on the usual sheet.
-- No solid line is painted over another kind of crease, and lines leave bare paper in every facet.
+- No solid line is painted over another kind of crease, and lines leave bare paper in every facet. The lines' thickness is also tried on small paper, with up to the most repeats that fit.
 
 Only tested, on fixed samples:
 - The search for the first directions ends quickly for every tiling and angle, and every pleat folds back and forth.

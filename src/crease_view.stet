@@ -11,6 +11,9 @@ const places = 6
 // The usual width of a line, in millimeters.
 const full_width = 0.35
 
+// Nothing finer than this can be trusted to print.
+const finest = 0.1
+
 // The page has its own margins. A browser would add more, and shrink the page to fit inside them.
 const print_style: Html = "<style>@page \{ margin: 0 }</style>"
 
@@ -55,7 +58,11 @@ fn creases(pattern: Pattern, zoom: F64, direction: Direction) -> Html {
 fn line_width(pattern: Pattern, zoom: F64) -> F64 {
   for_density = 10.0 * zoom / F64(pattern.facets.size).sqrt()
   for_pleats = min(pattern.narrowest_pleat * zoom * 2.0 / 3.0, full_width)
-  min(for_density, for_pleats)
+  printable(min(for_density, for_pleats))
+}
+
+fn printable(width: F64) -> F64 {
+  if width > finest { width } else { finest }
 }
 
 // Valleys are dashed, so that a print in black and white still works.

@@ -214,3 +214,20 @@ test "a dense pattern's lines are still thick enough to print" {
   design = Design { tiling: :square, shrink: 40.0, turn: 30.0, repeats: 90, shape: :square }
   expect crease_thicknesses(elements(draw("", design.pattern()))) == [0.1, 0.1]
 }
+
+// Sixty of these valleys are 1 mm long.
+test "a short valley is longer than a dash, its round cap and the line that it meets" {
+  design = Design {
+    tiling: :square,
+    shrink: 10.0,
+    turn: 0.0,
+    repeats: 5,
+    shape: :square,
+    width: 50,
+  }
+
+  page = elements(draw("", design.pattern(), design.width))
+  path = page.first_where(part => part.get("class") == "valley") else panic("no valleys")
+  inked = numbers(path.get("stroke-dasharray"))[0] + path.number("stroke-width")
+  expect path.lines().count(line => line.span().length() < inked + 0.1) == 0
+}

@@ -1,5 +1,6 @@
 import vectors { vec2 }
 import ./design { Design, caution }
+import ./ink
 import ./inspection
 import ./pattern { Crease }
 import ./pictures { Element, elements, numbers }
@@ -230,4 +231,15 @@ test "a short valley is longer than a dash, its round cap and the line that it m
   path = page.first_where(part => part.get("class") == "valley") else panic("no valleys")
   inked = numbers(path.get("stroke-dasharray"))[0] + path.number("stroke-width")
   expect path.lines().count(line => line.span().length() < inked + 0.1) == 0
+}
+
+fn unclear_valleys(design: Design) -> List<Segment> {
+  pattern = design.pattern()
+  ink.unclear_valleys(elements(draw("", pattern, design.width)), pattern, design.width)
+}
+
+test "every valley that isn't cut shows both its own ink and bare paper" (seed: u64) {
+  set_time_limit(120s)
+  expect unclear_valleys(accepted_design(seed)).size == 0
+  expect unclear_valleys(crowded_design(seed)).size == 0
 }

@@ -6,7 +6,8 @@ import ./repeat { Repeat, Spot, lowest_corner, ring }
 import ./twist { Twist }
 import ./vertex { Direction, degree }
 
-pub data Crease { line: Segment, direction: Direction }
+// A crease that just ends on the sheet's edge isn't cut.
+pub data Crease { line: Segment, direction: Direction, is_cut: Bool = false }
 
 // The creases stop at the sheet's edge. The facets are whole, so those at the edge overhang it.
 // Wherever creases or facets share a vertex, they have exactly the same coordinates for it.
@@ -15,6 +16,9 @@ pub data Pattern {
   creases: List<Crease>,
   facets: List<Polygon>,
   narrowest_pleat: F64,
+  // No crease meets another at a narrower angle than these, in degrees, where it starts and ends.
+  sharpest_start: F64,
+  sharpest_end: F64,
   // How the facet at the origin is scaled and turned, as a complex factor.
   middle_factor: Point,
 }
@@ -35,11 +39,14 @@ pub const edge_tolerance = 1e-9
 pub fn Layout.pattern(self, folds: [Folds], sheet: [Point]) -> Pattern {
   claim if folds.size == @repeat.corners.size and @has_crease_on(sheet) { result.creases.size > 0 }
 
+  // Every crease starts at one of a pleat's two angles, and ends at the other.
   var pattern = Pattern {
     sheet,
     creases: [],
     facets: [],
     narrowest_pleat: @narrowest_pleat(),
+    sharpest_start: min(@pleat_degrees(), @sharpest_corner()),
+    sharpest_end: min(180.0 - @pleat_degrees(), @sharpest_corner()),
     middle_factor: @middle_factor(),
   }
 
@@ -158,7 +165,20 @@ pub fn Layout.narrowest_pleat(self) -> F64 {
     shortest = min(shortest, min(side, end))
   }
 
-  shortest * (F64(@twist.pleat_angle) / F64(degree)).to_radians().sin()
+  shortest * @pleat_degrees().to_radians().sin()
+}
+
+fn Layout.pleat_degrees(self) -> F64 { F64(@twist.pleat_angle) / F64(degree) }
+
+// The narrowest angle of any tile or hub, in degrees.
+fn Layout.sharpest_corner(self) -> F64 {
+  var sharpest = 180.0
+  for tile in @repeat.cell.tiles {
+    of_hub = 360.0 / F64(tile.sides)
+    sharpest = min(sharpest, min(of_hub, 180.0 - of_hub))
+  }
+
+  sharpest
 }
 
 // The origin is in a tile or a hub. A hub has the shape of the centers of the tiles around it, and
@@ -219,7 +239,9 @@ fn on_sheet(whole: Segment, sheet: [Point]) -> Segment? {
 }
 
 fn Pattern.add_crease(edit self, whole: Segment, direction: Direction) {
-  if on_sheet(whole, @sheet) is some(line) { @creases.push(Crease { line, direction }) }
+  line = on_sheet(whole, @sheet) else return
+  is_cut = (whole.span() - line.span()).length() > edge_tolerance
+  @creases.push(Crease { line, direction, is_cut })
 }
 
 fn Pattern.add_facet(edit self, take facet: Polygon) {

@@ -45,7 +45,7 @@ test "a patch has a seam for each of the pattern's creases, between the facets b
   for seam in patch.seams {
     fold = folds[seam.crease / 2]
     direction = if seam.crease % 2 == 0 { fold.side } else { fold.end }
-    expect pattern.creases.has(Crease { line: seam.line, direction })
+    expect pattern.creases.any(crease => crease.line == seam.line and crease.direction == direction)
     expect patch.facets[seam.pleat].size == 4 and seam.pleat != seam.polygon
     for facet in [seam.pleat, seam.polygon] {
       expect plane.depth(patch.facets[facet], seam.line.middle()).abs() < 1e-9

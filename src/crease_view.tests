@@ -244,3 +244,13 @@ test "every valley that isn't cut shows both its own ink and bare paper" (seed: 
   expect unclear_valleys(accepted_design(seed)).size == 0
   expect unclear_valleys(crowded_design(seed)).size == 0
 }
+
+// The first has valleys of 11.7 mm, just 0.09 mm inside the top and bottom edges.
+test "the sheet's outline hides no valley that runs beside it" {
+  (tiling, shrink, turn, repeats, shape, width) = each(
+    (Tiling.square, 67.5, 0.0, 5, Shape.hexagon, 180),
+    (Tiling.snub_hexagonal, 66.01590899189554, -21.835678043127036, 10, Shape.square, 56),
+  )
+
+  expect unclear_valleys(Design { tiling, shrink, turn, repeats, shape, width }).size == 0
+}

@@ -30,6 +30,7 @@ None.
 - A refusal gives the first reason that applies: creases cross, a pleat is too narrow, no directions pass the local tests, the layers would collide, or no crease would fall on the sheet. A crease that only touches the sheet's edge, or runs along it, isn't on the sheet.
 - Lines are 0.35 mm thick. They get finer to leave bare paper in a narrow pleat, and a dense pattern's can be finer still, down to 0.1 mm. Both are judged at the printed size. Where they meet, a valley's dashes lie on top of the mountain.
 - A dash is four line widths long, and a gap three, before their round ends. If that could leave an uncut valley under 0.1 mm of bare paper along its middle, all the lines get finer until the shortest has one dash and one whole gap. Once they're at 0.1 mm, the dashes shorten instead. The legend doesn't change. A valley that just ends on the edge isn't cut.
+- The sheet's outline is 0.35 mm thick, and centered on its edge. If that could hide an uncut valley's gaps, only the half that's outside the sheet is drawn, under the creases.
 - Mountains and valleys repeat after every two repeats of the tiling. A design that can't repeat is refused, even on a sheet so small that it leaves out the part that won't fold.
 - Every pleat folds back and forth, with a valley opposite each of its mountains. Where that leaves a choice, a side folds as most of its tile's have so far, starting with mountains on the largest tiles. Those directions are kept if the trial piece stacks with them, and otherwise any that stack it will do, even if a tile's sides are mixed. The same tiling, shrink and twist always give the same directions.
 - The trial piece has the design's tiling, shrink and twist, with 4 repeats on a square sheet of 180 mm, whatever repeats, sheet and width were asked for. The 0.5 mm limit doesn't apply to it.

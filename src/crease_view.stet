@@ -2,6 +2,7 @@
 import markup
 import ./pattern { Pattern }
 import ./pen { Pen, full_width }
+import ./plane
 import ./sheet { Width }
 import ./svg { Page }
 import ./vertex { Direction }
@@ -15,15 +16,13 @@ const print_style: Html = "<style>@page \{ margin: 0 }</style>"
 pub fn draw(title: Str, pattern: Pattern, sheet_width: Width = sheet.usual_width) -> Text {
   zoom = sheet.enlargement(sheet_width)
   pen = Pen.for_pattern(pattern, zoom)
-  outline = svg.points(pattern.sheet.map(corner => corner * zoom), places)
 
   // The dashed lines go on top, so that both kinds show where they overlap.
-  picture: Html = """
-    {print_style}
+  ink: Html = """
     {creases(pattern, zoom, pen, :mountain)}
     {creases(pattern, zoom, pen, :valley)}
-    <polygon class="sheet" fill="none" stroke="#222" stroke-width="{full_width}" points="{outline}"/>
     """
+  picture: Html = "{print_style}\n{with_outline(ink, pattern, zoom, pen)}"
   legend: Html = """
     {lines(:mountain, Pen(full_width), "M0 -1h10")}<text x="12">mountain</text>
     {lines(:valley, Pen(full_width), "M34 -1h10")}<text x="46">valley</text>
@@ -36,6 +35,24 @@ pub fn draw(title: Str, pattern: Pattern, sheet_width: Width = sheet.usual_width
     picture_width: sheet_width,
     legend,
   }.text()
+}
+
+// The outline straddles the sheet's edge. If it would hide a valley, only its outer half is shown.
+fn with_outline(ink: Html, pattern: Pattern, zoom: F64, pen: Pen) -> Html {
+  corners = svg.points(pattern.sheet.map(corner => corner * zoom), places)
+  share_inside = 1.0 - full_width / 2.0 / (plane.depth(pattern.sheet, plane.origin) * zoom)
+  inside = pattern.sheet.map(corner => corner * share_inside)
+  if pen.has_gaps_within(inside, pattern, zoom) {
+    """
+      {ink}
+      <polygon class="sheet" fill="none" stroke="#222" stroke-width="{full_width}" points="{corners}"/>
+      """
+  } else {
+    """
+      <polygon class="sheet" fill="#fff" paint-order="stroke" stroke="#222" stroke-width="{full_width}" points="{corners}"/>
+      {ink}
+      """
+  }
 }
 
 fn creases(pattern: Pattern, zoom: F64, pen: Pen, direction: Direction) -> Html {

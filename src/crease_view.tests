@@ -254,3 +254,20 @@ test "the sheet's outline hides no valley that runs beside it" {
 
   expect unclear_valleys(Design { tiling, shrink, turn, repeats, shape, width }).size == 0
 }
+
+// The last has valleys of 1.87 mm, which is just enough for a gap of 0.1 mm.
+test "a design whose valleys all have gaps keeps the usual lines, dashes and outline" {
+  (shrink, turn) = each((40.0, 30.0), (40.0, -50.0), (10.0, 0.0), (5.2, 0.0))
+  design = Design { tiling: :square, shrink, turn, repeats: 5, shape: :square }
+  page = elements(draw("", design.pattern()))
+  expect crease_thicknesses(page) == [0.35, 0.35] and sheet_outline(page).get("fill") == "none"
+  for path in page.filter(part => part.get("class") == "valley") {
+    expect numbers(path.get("stroke-dasharray")) == [1.4, 1.05]
+  }
+}
+
+test "valleys of 0.5 mm, the shortest there are, still look dashed" {
+  (shrink, repeats) = each((50.0, 50), (5.0, 5), (99.0, 1))
+  design = Design { tiling: :square, shrink, turn: 0.0, repeats, shape: each(Shape.all), width: 50 }
+  expect unclear_valleys(design).size == 0
+}

@@ -84,7 +84,14 @@ fn looks_dashed(valley: Stroke, has_other_ink: fn(Point) -> Bool) -> Bool {
 pub fn unclear_valleys(page: [Element], pattern: Pattern, width: Width) -> List<Segment> {
   outline = page.first_where(part => part.name == "polygon") else panic("no outline")
   edges = plane.sides(outline.corners())
-  border = outline.number("stroke-width") / 2.0
+
+  // A white fill that's painted after the outline covers its inner half, and any crease before it.
+  var border = outline.number("stroke-width") / 2.0
+  if outline.get("fill") != "none" {
+    expect outline.get("fill") == "#fff" and outline.get("paint-order") == "stroke"
+    expect page.first_where(part => part.name is "path" | "polygon")?.name == "polygon"
+    border = 0.0
+  }
 
   // A crease can end on the edge without being cut, if there's a vertex there.
   vertices = pattern.facets.join([]).map(corner => corner * (F64(width) / 180.0))

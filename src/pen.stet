@@ -1,5 +1,6 @@
 // How thick a pattern's lines are, and how its valleys are dashed, in printed millimeters.
 import ./pattern { Crease, Pattern }
+import ./plane { Point }
 
 pub const full_width = 0.35
 
@@ -31,6 +32,19 @@ pub fn Pen.for_pattern(pattern: Pattern, zoom: F64) -> Pen {
   after_dash = gap_widths - 0.5 + overlap(pattern.sharpest_end)
   width = printable(shortest / (dash_widths + after_dash))
   Pen { width, dash: shortest - after_dash * width }
+}
+
+// Whether every whole valley has a gap to see in that part of the pattern.
+pub fn Pen.has_gaps_within(self, window: [Point], pattern: Pattern, zoom: F64) -> Bool {
+  pattern.creases.all(crease => {
+    if not is_whole_valley(crease) { return true }
+
+    line = crease.line
+    part = line.clip(window) else return false
+    (from, to) = @clear_stretch(pattern, line.span().length() * zoom)
+    (enters, leaves) = ((part.from - line.from).length(), (part.to - line.from).length())
+    @has_gap_between(max(from, enters * zoom), min(to, leaves * zoom))
+  })
 }
 
 fn is_whole_valley(crease: Crease) -> Bool { crease.direction == :valley and not crease.is_cut }

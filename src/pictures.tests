@@ -16,8 +16,8 @@ pub data Element {
 
 const known_attributes: List<Text> = [
   "class", "d", "fill", "fill-opacity", "font-family", "font-size", "height", "href", "id",
-  "offset", "points", "stop-color", "stroke", "stroke-dasharray", "stroke-linecap", "stroke-width",
-  "style", "transform", "viewBox", "width", "x", "x2", "xmlns", "y", "y2",
+  "offset", "paint-order", "points", "stop-color", "stroke", "stroke-dasharray", "stroke-linecap",
+  "stroke-width", "style", "transform", "viewBox", "width", "x", "x2", "xmlns", "y", "y2",
 ]
 
 // Lists the elements in the order that they're painted.

@@ -128,15 +128,16 @@ def check_size(viewer, width, shape):
         assert all(0 < x < paper[0] and 0 < y < paper[1] for x, y in corners), f"{case} is cut off"
 
 
-if not shutil.which("chromium"):
-    Path(os.environ["SKIP_FILE"]).write_text("Chromium isn't installed")
-    sys.exit(0)
+if __name__ == "__main__":
+    if not shutil.which("chromium"):
+        Path(os.environ["SKIP_FILE"]).write_text("Chromium isn't installed")
+        sys.exit(0)
 
-with Viewer() as viewer:
-    # The pages for 194 and 281 mm are exactly as wide as A4 and A3.
-    for width in [150, 180, 280, 50, 181, 194, 281, 700]:
-        check_size(viewer, width, "square")
+    with Viewer() as viewer:
+        # The pages for 194 and 281 mm are exactly as wide as A4 and A3.
+        for width in [150, 180, 280, 50, 181, 194, 281, 700]:
+            check_size(viewer, width, "square")
 
-    rng = random.Random(1)
-    for _ in range(8):
-        check_size(viewer, rng.randint(50, 700), rng.choice(["square", "hexagon"]))
+        rng = random.Random(1)
+        for _ in range(8):
+            check_size(viewer, rng.randint(50, 700), rng.choice(["square", "hexagon"]))

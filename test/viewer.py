@@ -97,9 +97,10 @@ def check(options):
         assert thicker != thinner and all(b <= a for a, b in zip(thinner, thicker)), shades
 
 
-if not shutil.which("chromium"):
-    Path(os.environ["SKIP_FILE"]).write_text("Chromium isn't installed")
-    sys.exit(0)
+if __name__ == "__main__":
+    if not shutil.which("chromium"):
+        Path(os.environ["SKIP_FILE"]).write_text("Chromium isn't installed")
+        sys.exit(0)
 
-check("trihexagonal -s 40 -t 30 -r 2")
-check("square -s 45 -t -8 -r 3")
+    check("trihexagonal -s 40 -t 30 -r 2")
+    check("square -s 45 -t -8 -r 3")

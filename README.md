@@ -34,7 +34,7 @@ The directions don't depend on the repeats, the sheet or its width, so a small p
 | `-w`, `--width` | The paper's width in millimeters, a whole number from 50 to 700. A hexagon is measured from corner to corner | 180 |
 | `-o`, `--out` | The folder for the pictures, which replace any that are there | required |
 
-Another width gives the same design, enlarged or reduced, with the same mountains and valleys and the same backlit.svg. Up to 180 mm, creases.svg has a page of 196 by 220 mm, which fits A4 or Letter. A wider sheet gets a page 16 mm wider and 40 mm taller than its width. Lines are 0.35 mm thick, or as fine as 0.1 mm where the printed pattern is crowded. Pleats have to be 0.5 mm across as they're printed, so a fine design can be refused on small paper.
+Another width gives the same design, enlarged or reduced, with the same mountains and valleys and the same backlit.svg. Up to 180 mm, creases.svg has a page of 196 by 220 mm, which fits A4 or Letter. A wider sheet gets a page 16 mm wider and 40 mm taller than its width. Lines are 0.35 mm thick, or as fine as 0.1 mm where the printed pattern is crowded. Every valley that the sheet's edge doesn't cut shows both ink and bare paper, so a print in black and white works too. Where a design needs it, lines are finer, dashes are shorter, or the outline keeps to the outside of the edge. Pleats have to be 0.5 mm across as they're printed, so a fine design can be refused on small paper.
 
 Print creases.svg at 100%, on any paper that holds its page, and leave the margins as they are. Its size is only tested in Chromium, printing to PDF. **If you print from any other viewer, measure the sheet before you fold it.**
 
@@ -83,12 +83,14 @@ Only tested, on random designs of up to three repeats and of any width, with the
 - The directions are the same whatever the repeats and the sheet.
 - Wider paper gets the same creases, enlarged, with the same directions and the same backlit view.
 - The suggested twists are just the whole degrees that are accepted, and the suggested repeats are the most that are. This is tried on up to 120 repeats.
+- A refusal's advice is accepted: both ends of its twists, its repeats and its width. It names a width if 700 mm would do, and only falls back on `list` or another shrink when it has nothing else. This is tried on up to 18 repeats.
 - The square tiling with no twist has the directions left by pleating one way and then the other. This is tried on up to twelve repeats, at 180 mm.
 - No two creases cross. On fixed samples, a twist is refused for crossing just when some two would.
 - The backlit view is the sheet reflected in every crease, with nothing torn, stretched or lost.
 - Its rows hang level, and the memory for it doesn't depend on how thick it is.
 - The count of layers misses no thickness that covers a spot 1/600 of the sheet's width across, which is 0.3 mm on the usual sheet.
-- No solid line is painted over another kind of crease, and lines leave bare paper in every facet. The lines' thickness is also tried on small paper, with up to the most repeats that fit.
+- No solid line is painted over another kind of crease, and lines leave bare paper in every facet.
+- Lines are drawn at least 0.1 mm thick, and every uncut valley has a stretch of its own ink and one of bare paper. These, and the facets' bare paper, are also tried on small sheets with up to the most repeats that fit.
 
 Only tested, on fixed samples:
 - The search for the first directions ends quickly for every tiling and angle, and every pleat folds back and forth.
@@ -96,5 +98,6 @@ Only tested, on fixed samples:
 - Each layer darkens a spot. test/viewer.py also checks in Chromium, if it's installed, that a spot's shade depends only on its layers and matches the legend. No other viewer is tested.
 - At each width from 50 to 700 mm, either sheet is drawn that wide, on the page and clear of the words.
 - test/printer.py prints 16 widths to PDF from Chromium, if it's installed, with the default margins. Each takes one page and is true to 0.5 mm, on paper of the page's own size, and on each of Letter, Tabloid and A4 to A0 that holds it.
+- Chromium draws a path solid if it has over a million dashes, so the largest sheets' valleys are split among several. test/lines.sh counts their dashes. slow/dashes.py looks for their gaps in Chromium, and has to be run by hand.
 - The page's size, the lines' thickness, the folded size and the legends are right, and the warning can be read on both pictures.
 - A failing disk, a power cut or a second run never leaves one design's view beside another's creases.

@@ -10,6 +10,9 @@ import ./vertex { Direction }
 // Enough for another origami program to measure the angles between the shortest creases.
 const places = 6
 
+// Chromium draws a path solid if it has over a million dashes, by a rough count of its own.
+const dashes_per_path = 800_000.0
+
 // The page has its own margins. A browser would add more, and shrink the page to fit inside them.
 const print_style: Html = "<style>@page \{ margin: 0 }</style>"
 
@@ -55,16 +58,29 @@ fn with_outline(ink: Html, pattern: Pattern, zoom: F64, pen: Pen) -> Html {
   }
 }
 
-fn creases(pattern: Pattern, zoom: F64, pen: Pen, direction: Direction) -> Html {
-  var path = ""
+fn creases(
+  pattern: Pattern,
+  zoom: F64,
+  pen: Pen,
+  direction: Direction,
+  most_dashes: F64 = dashes_per_path,
+) -> List<Html> {
+  var paths = List<Html>(), path = "", dashes = 0.0
   for crease in pattern.creases {
-    if crease.direction == direction {
-      (from, to) = (crease.line.from * zoom, crease.line.to * zoom)
-      path.add("\nM{svg.point(from, places)}L{svg.point(to, places)}")
+    if crease.direction != direction { continue }
+    if dashes >= most_dashes {
+      paths.push(lines(direction, pen, path))
+      path.clear()
+      dashes = 0.0
     }
+
+    (from, to) = (crease.line.from * zoom, crease.line.to * zoom)
+    path.add("\nM{svg.point(from, places)}L{svg.point(to, places)}")
+    if direction == :valley { dashes += (to - from).length() / (pen.dash + pen.gap()) }
   }
 
-  lines(direction, pen, path)
+  paths.push(lines(direction, pen, path))
+  paths
 }
 
 // Valleys are dashed, so that a print in black and white still works.

@@ -271,3 +271,16 @@ test "valleys of 0.5 mm, the shortest there are, still look dashed" {
   design = Design { tiling: :square, shrink, turn: 0.0, repeats, shape: each(Shape.all), width: 50 }
   expect unclear_valleys(design).size == 0
 }
+
+test "valleys with too many dashes for one path are all drawn, in several" {
+  pattern = sample(:square, :square)
+  whole: Html = "{creases(pattern, 1.0, Pen(0.35), :valley)}"
+  split: Html = "{creases(pattern, 1.0, Pen(0.35), :valley, most_dashes: 100.0)}"
+  paths = elements(split.text())
+  expect pictures.creases(paths) == pictures.creases(elements(whole.text()))
+
+  // A path ends with the valley that fills it, and none of these has ten dashes.
+  counts = paths.map(path => path.lines().sum(line => line.span().length()) / 2.45)
+  expect counts.size > 1 and counts.all(count => count < 110.0)
+  expect counts[..counts.size - 1].all(count => count >= 100.0)
+}

@@ -30,7 +30,7 @@ None.
 - A refusal gives the first reason that applies: creases cross, a pleat is too narrow, no directions pass the local tests, the layers would collide, or no crease would fall on the sheet. A crease that only touches the sheet's edge, or runs along it, isn't on the sheet.
 - Lines are 0.35 mm thick. They get finer to leave bare paper in a narrow pleat, and a dense pattern's can be finer still, down to 0.1 mm. Both are judged at the printed size. Where they meet, a valley's dashes lie on top of the mountain.
 - A dash is four line widths long, and a gap three, before their round ends. If that could leave an uncut valley under 0.1 mm of bare paper along its middle, all the lines get finer until the shortest has one dash and one whole gap. Once they're at 0.1 mm, the dashes shorten instead. The legend doesn't change. A valley that just ends on the edge isn't cut.
-- The sheet's outline is 0.35 mm thick, and centered on its edge. If that could hide an uncut valley's gaps, only the half that's outside the sheet is drawn, under the creases.
+- The sheet's outline is 0.35 mm thick, and centered on its edge. If that could hide an uncut valley's dashes or gaps, only the half that's outside the sheet is drawn, under the creases.
 - Mountains and valleys repeat after every two repeats of the tiling. A design that can't repeat is refused, even on a sheet so small that it leaves out the part that won't fold.
 - Every pleat folds back and forth, with a valley opposite each of its mountains. Where that leaves a choice, a side folds as most of its tile's have so far, starting with mountains on the largest tiles. Those directions are kept if the trial piece stacks with them, and otherwise any that stack it will do, even if a tile's sides are mixed. The same tiling, shrink and twist always give the same directions.
 - The trial piece has the design's tiling, shrink and twist, with 4 repeats on a square sheet of 180 mm, whatever repeats, sheet and width were asked for. The 0.5 mm limit doesn't apply to it.
@@ -41,5 +41,6 @@ None.
 - The backlit view is enlarged to fill its window, and turned so that its rows of repeats run as they do on the sheet. The folded size is measured that way up.
 - Thick designs are shown in thinner paper, so compare shades with a picture's own legend, which has up to twelve swatches. Past about 100 layers, all shades look alike.
 - The legend and the printed thickness come from counting layers along 2,000 lines, so they can miss a speck or a hairline. The shading misses nothing.
+- A very large design gets no limit or warning.
 - A save that fails or is cut short can leave creases.svg with no backlit.svg, but never beside the view of another design. Runs that save to the same folder take turns.
 - A link is never followed to save a picture. If creases.svg is a link, the save fails, and if backlit.svg is one, it's replaced.

@@ -45,7 +45,7 @@ fn with_outline(ink: Html, pattern: Pattern, zoom: F64, pen: Pen) -> Html {
   corners = svg.points(pattern.sheet.map(corner => corner * zoom), places)
   share_inside = 1.0 - full_width / 2.0 / (plane.depth(pattern.sheet, plane.origin) * zoom)
   inside = pattern.sheet.map(corner => corner * share_inside)
-  if pen.has_gaps_within(inside, pattern, zoom) {
+  if pen.looks_dashed_within(inside, pattern, zoom) {
     """
       {ink}
       <polygon class="sheet" fill="none" stroke="#222" stroke-width="{full_width}" points="{corners}"/>

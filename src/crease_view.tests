@@ -250,6 +250,7 @@ test "the sheet's outline hides no valley that runs beside it" {
   (tiling, shrink, turn, repeats, shape, width) = each(
     (Tiling.square, 67.5, 0.0, 5, Shape.hexagon, 180),
     (Tiling.snub_hexagonal, 66.01590899189554, -21.835678043127036, 10, Shape.square, 56),
+    (Tiling.snub_square, 45.0, 15.0, 12, Shape.hexagon, 61),  // Here it would only hide a dash.
   )
 
   expect unclear_valleys(Design { tiling, shrink, turn, repeats, shape, width }).size == 0

@@ -26,7 +26,7 @@ pub fn Pen.for_pattern(pattern: Pattern, zoom: F64) -> Pen {
 
   usual = Pen(line_width(pattern, zoom))
   (from, to) = usual.clear_stretch(pattern, shortest)
-  if usual.has_gap_between(from, to) { return usual }
+  if usual.looks_dashed_between(from, to) { return usual }
 
   // The shortest valley gets just one dash and one whole gap, before the ink at its far end.
   after_dash = gap_widths - 0.5 + overlap(pattern.sharpest_end)
@@ -34,8 +34,8 @@ pub fn Pen.for_pattern(pattern: Pattern, zoom: F64) -> Pen {
   Pen { width, dash: shortest - after_dash * width }
 }
 
-// Whether every whole valley has a gap to see in that part of the pattern.
-pub fn Pen.has_gaps_within(self, window: [Point], pattern: Pattern, zoom: F64) -> Bool {
+// Whether every whole valley looks dashed in that part of the pattern.
+pub fn Pen.looks_dashed_within(self, window: [Point], pattern: Pattern, zoom: F64) -> Bool {
   pattern.creases.all(crease => {
     if not is_whole_valley(crease) { return true }
 
@@ -43,7 +43,7 @@ pub fn Pen.has_gaps_within(self, window: [Point], pattern: Pattern, zoom: F64) -
     part = line.clip(window) else return false
     (from, to) = @clear_stretch(pattern, line.span().length() * zoom)
     (enters, leaves) = ((part.from - line.from).length(), (part.to - line.from).length())
-    @has_gap_between(max(from, enters * zoom), min(to, leaves * zoom))
+    @looks_dashed_between(max(from, enters * zoom), min(to, leaves * zoom))
   })
 }
 
@@ -68,9 +68,13 @@ fn Pen.clear_stretch(self, pattern: Pattern, length: F64) -> (F64, F64) {
   (overlap(pattern.sharpest_start) * @width, length - overlap(pattern.sharpest_end) * @width)
 }
 
-// Whether a valley has enough bare paper to see, between those two distances along it.
-fn Pen.has_gap_between(self, from: F64, to: F64) -> Bool {
+// Whether a valley has enough ink and enough bare paper to see, between those distances along it.
+fn Pen.looks_dashed_between(self, from: F64, to: F64) -> Bool {
   (period, cap) = (@dash + @gap(), @width / 2.0)
-  next_dash = ((from + finest + cap) / period).ceil() * period
-  max(from, next_dash - @gap() + cap) + finest <= to
+  inked = (-cap, @dash + cap)
+  bare = (@dash + cap, period - cap)
+  [inked, bare].all(((start, end)) => {
+    skipped = ((from + finest - end) / period).ceil() * period
+    max(from, skipped + start) + finest <= to
+  })
 }

@@ -85,8 +85,6 @@ fn creases(
 
 // Valleys are dashed, so that a print in black and white still works.
 fn lines(direction: Direction, pen: Pen, path: Str) -> Html {
-  proved require pen.width >= 0.1
-
   (color, dashes) = match direction {
     :mountain => ("#c62828", "none")
     :valley => ("#1565c0", "{pen.dash.to_fixed(4)} {pen.gap().to_fixed(4)}")

@@ -12,9 +12,15 @@ const dash_widths = 4.0
 const gap_widths = 3.0
 
 // Each valley starts with a dash. A dash has round caps, which reach half a width into each gap.
-pub data Pen { width: F64, dash: F64 }
+pub type Pen { pub readonly width: F64, pub readonly dash: F64 }
+  claim @width >= 0.1
 
-pub fn Pen.new(width: F64) -> Pen { Pen { width, dash: dash_widths * width } }
+// The nearest pen to that width that prints, with the usual dashes.
+pub fn Pen.new(wanted: F64) -> Pen {
+  width = if wanted > finest { wanted } else { finest }
+  Pen { width, dash: dash_widths * width }
+}
+
 pub fn Pen.gap(self) -> F64 { gap_widths * @width }
 
 // The usual pen for the pattern, unless that would leave a whole valley with no gap to see.
@@ -30,7 +36,7 @@ pub fn Pen.for_pattern(pattern: Pattern, zoom: F64) -> Pen {
 
   // The shortest valley gets just one dash and one whole gap, before the ink at its far end.
   after_dash = gap_widths - 0.5 + overlap(pattern.sharpest_end)
-  width = printable(shortest / (dash_widths + after_dash))
+  width = Pen(shortest / (dash_widths + after_dash)).width
   Pen { width, dash: shortest - after_dash * width }
 }
 
@@ -53,11 +59,7 @@ fn is_whole_valley(crease: Crease) -> Bool { crease.direction == :valley and not
 fn line_width(pattern: Pattern, zoom: F64) -> F64 {
   for_density = 10.0 * zoom / F64(pattern.facets.size).sqrt()
   for_pleats = min(pattern.narrowest_pleat * zoom * 2.0 / 3.0, full_width)
-  printable(min(for_density, for_pleats))
-}
-
-fn printable(width: F64) -> F64 {
-  if width > finest { width } else { finest }
+  min(for_density, for_pleats)
 }
 
 // How many line widths of a crease's length are covered by another that meets it at that angle.

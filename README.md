@@ -47,7 +47,7 @@ Too large a twist makes creases cross, and for most tilings too small a twist le
 
 If there are none, it gives the twists that `list` offers for that tiling and shrink, with 5 repeats on 180 mm, or failing that suggests a shrink nearer 50. The exit code is 1 for a refusal, 2 for a wrong option, 3 if a picture can't be saved and 101 if the summary can't be printed.
 
-The pleats' width is the only limit on repeats. On a sheet of 180 mm, at the best shrink and twist, it allows 180 of the square tiling, and from 33 to 117 of the others. Most designs take about a second or less, and up to about 70 MB, even at their most repeats. Those that fold into one thick stack, with a shrink near 50 and hardly any twist, are slower. The largest, `fold square -s 50 -t 0 -r 180`, has 259,920 creases, and takes about 25 seconds and 85 MB. Designs very near it take up to about 45 seconds and 130 MB. The trial adds about a tenth of a second at most. `list` tries every whole twist both ways, which takes up to about two seconds on one core and less on several. A refusal does that for one tiling.
+The pleats' width is the only limit on repeats. On a sheet of 180 mm, at the best shrink and twist, it allows 180 of the square tiling, and from 33 to 117 of the others. Most designs take about a second or less, and up to about 70 MB, even at their most repeats. Those that fold into one thick stack, with a shrink near 50 and hardly any twist, are slower. The largest, `fold square -s 50 -t 0 -r 180`, has 259,920 creases, and takes about 25 seconds and 85 MB. Designs very near it take up to about 45 seconds and 130 MB. The trial adds about a tenth of a second at most. `list` tries every whole twist both ways, which takes up to about two seconds on one core and less on several. A refusal does that once or twice, for one tiling.
 
 The most repeats are in proportion to the paper's width, so 700 mm holds up to 15 times as many creases. Most designs that fill it take up to about 5 seconds and 450 MB, and each picture can be over 50 MB. The largest of all, `fold square -s 50 -t 0 -r 700 -w 700`, has 3,922,800 creases in one stack, and takes about 11 minutes and 1.2 GB.
 

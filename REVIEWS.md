@@ -1,5 +1,7 @@
 # Reviews
 
+The two reviews of 2027-01-08 have nothing left open. Their bug is fixed, and the owner's answers to their questions are in README.md and NOTES.md.
+
 ## 2027-01-08, at 114cd5e
 
 **No bug found.**

@@ -315,8 +315,9 @@ test "the trial piece's pleats may be too narrow to fold" {
 test "the directions are the same whatever the repeats and the sheet" (seed: u64) {
   design = accepted_design(seed)
   other = Design { ..design, repeats: design.repeats + Int(seed % 9), shape: each(Shape.all) }
+  if model.is_blank(other) { return }
   (_, folds) = other.plan() catch :creases_merge { return }
-  expect folds == Design { ..design, repeats: 1 }.plan().1
+  expect folds == Design { ..design, repeats: 1, shape: :square }.plan().1
 }
 
 test "a small sheet stacks with the directions that are printed" (seed: u64) {

@@ -55,11 +55,14 @@ pub fn creases(design: Design) -> List<Segment> {
     .filter_map(line => line.clip(sheet))
 }
 
-// A crease that only touches the sheet's edge doesn't count. No facet is as wide as three repeats,
-// so a larger sheet needn't be drawn.
+// A crease that only touches the sheet's edge doesn't count. Looking at a small patch first is
+// quicker, since most sheets have a crease there.
 pub fn is_blank(design: Design) -> Bool {
   sheet = printed_sheet(design)
-  design.repeats < 3 and creases(design).all(line => plane.depth(sheet, line.middle()) < 1e-9)
+  [1, design.repeats + 2].all(reach => pleats(design, reach).all(pleat => {
+    lines = plane.sides(pleat).filter_map(line => line.clip(sheet))
+    lines.all(line => plane.depth(sheet, line.middle()) < 1e-9)
+  }))
 }
 
 // The first three reasons to refuse a design. src/stack_model.tests adds the others.

@@ -34,19 +34,6 @@ test "every tiling folds with the default settings" with scenarios {
   })
 }
 
-test "a refusal leaves the last design's pictures alone" with scenarios {
-  with_tool(() => {
-    expect run_command("fold square -o out").exit_code == 0
-    before = read_file("out/creases.svg")
-    expect run_command("fold square -t 60 -o out") == CommandResult {
-      exit_code: 1,
-      stderr: "twistfold: at this shrink, creases cross once the twist reaches 53.13°. Try a twist of 0° to 51° either way.\n",
-    }
-
-    expect read_file("out/creases.svg") == before
-  })
-}
-
 test "a number that's out of range is a usage error" with scenarios {
   option = each("-s 0", "-s 100", "-s -5", "-s nan", "-t 181", "-t inf", "-r 0", "--sheet round")
   with_tool(() => {
@@ -59,20 +46,6 @@ test "a folder that can't be made is reported" with scenarios {
   with_tool(() => {
     run = run_command("fold square -o taken")
     expect run.exit_code == 3 and run.stdout == "" and run.stderr.contains("taken")
-  })
-}
-
-test "the other refusals also say what to try" with scenarios {
-  with_tool(() => {
-    expect run_command("fold hexagon -t 5 -o out") == CommandResult {
-      exit_code: 1,
-      stderr: "twistfold: no mountains and valleys pass the local folding tests at so small a twist. Try a twist of 13° to 50° either way.\n",
-    }
-
-    expect run_command("fold hexagon -r 100000 -o out") == CommandResult {
-      exit_code: 1,
-      stderr: "twistfold: some creases would be less than 0.5 mm apart. At most 58 repeats would fit.\n",
-    }
   })
 }
 
@@ -167,13 +140,6 @@ test "two runs at once leave both pictures of the same design" with scenarios {
   )
 }
 
-test "a refusal gives the limit for the shrink that was asked for" with scenarios {
-  with_tool(() => {
-    expect run_command("fold square -s 95 -t 88 -o out").stderr
-      == "twistfold: at this shrink, creases cross once the twist reaches 87.13°. Try a twist of 0° to 71° either way.\n"
-  })
-}
-
 // With five repeats these pleats are 0.504 mm across, and a twist of 1° makes that 0.499.
 test "list assumes the default repeats" with scenarios {
   with_tool(() => {
@@ -205,15 +171,6 @@ test "a link in place of a picture never leads a save to another file" with scen
   })
 }
 
-test "hairline pleats are refused" with scenarios {
-  options = each("-s 0.1 -t 0", "-t 53")
-  with_tool(() => {
-    run = run_command("fold square {options} -o out")
-    expect run.exit_code == 1 and run.stdout == "" and run.stderr.contains("0.5 mm")
-    expect read_file("out/creases.svg") is none
-  })
-}
-
 test "plain pleats are summed up, down to the narrowest" with scenarios {
   (options, count, size) = each(("-t 0", "110", 148), ("-t 0 -r 36", "5,256", 144))
   with_tool(() => {
@@ -225,32 +182,6 @@ test "plain pleats are summed up, down to the narrowest" with scenarios {
         Locally foldable only: each vertex folds flat, but layers might still collide.
 
         """,
-    }
-  })
-}
-
-test "a refusal of narrow pleats gives the most repeats that fit, if any do" with scenarios {
-  (options, advice) = each(
-    (
-      "square -t 52",
-      "Try a twist of 0° to 51° either way. At most 4 repeats would fit. It would fit on paper 210 mm wide.",
-    ),
-    ("square -s 10 -t 0 -r 37", "At most 36 repeats would fit. It would fit on paper 185 mm wide."),
-    (
-      "truncated-trihexagonal -r 60",
-      "At most 21 repeats would fit. It would fit on paper 504 mm wide.",
-    ),
-    ("square -s 0.3 -t 0", "At most 1 repeat would fit."),
-    ("square -s 50 -t 0 -r {Int.max_value()}", "At most 180 repeats would fit."),
-    ("square -s 0.1 -t 0", "Try a shrink nearer 50."),
-    // Fewer would have no directions.
-    ("hexagon -t 5 -r 200", "With 5 repeats on 180 mm, try a twist of 13° to 50° either way."),
-  )
-
-  with_tool(() => {
-    expect run_command("fold {options} -o out") == CommandResult {
-      exit_code: 1,
-      stderr: "twistfold: some creases would be less than 0.5 mm apart. {advice}\n",
     }
   })
 }
@@ -298,29 +229,6 @@ test "a design that needs other directions is summed up with those" with scenari
 
         """,
     }
-  })
-}
-
-test "a design whose layers would collide is refused, and never suggested" with scenarios {
-  collide = "the layers would collide at this shrink and twist."
-  (options, message) = each(
-    ("truncated-square -t 17", "{collide} Try a twist of 18° to 49° either way."),
-    ("truncated-trihexagonal -s 60 -t -20 -r 1", "{collide} Try a twist of 29° to 64° either way."),
-    ("truncated-trihexagonal -s 50 -t 0", "{collide} Try a twist of 25° to 52° either way."),
-    (
-      "truncated-square -t 10 -r 100",
-      "some creases would be less than 0.5 mm apart. With 5 repeats on 180 mm, try a twist of 18° to 49° either way.",
-    ),
-    (
-      "truncated-square -t 60",
-      "at this shrink, creases cross once the twist reaches 53.13°. Try a twist of 18° to 49° either way.",
-    ),
-  )
-
-  with_tool(() => {
-    expect run_command("fold {options} -o out")
-      == CommandResult { exit_code: 1, stderr: "twistfold: {message}\n" }
-    expect read_file("out/creases.svg") is none and read_file("out/backlit.svg") is none
   })
 }
 
@@ -400,34 +308,6 @@ test "the help gives the width, which only fold takes" with scenarios {
   })
 }
 
-test "a refusal and its advice are for the chosen width" with scenarios {
-  too_narrow = "some creases would be less than 0.5 mm apart."
-  (options, message) = each(
-    (
-      "-t 51 -w 50",
-      "{too_narrow} Try a twist of 0° to 48° either way. At most 2 repeats would fit. It would fit on paper 111 mm wide.",
-    ),
-    ("-s 50 -t 0 -r 701 -w 700", "{too_narrow} At most 700 repeats would fit."),
-    (
-      "-t 60 -w 700",
-      "at this shrink, creases cross once the twist reaches 53.13°. Try a twist of 0° to 52° either way.",
-    ),
-  )
-
-  with_tool(() => {
-    expect run_command("fold square {options} -o out")
-      == CommandResult { exit_code: 1, stderr: "twistfold: {message}\n" }
-    expect read_file("out/creases.svg") is none
-  })
-}
-
-test "that advice works at the same width" with scenarios {
-  options = each("-t 48 -w 50", "-t 51 -r 2 -w 50", "-t 52 -w 700")
-  with_tool(() => {
-    expect run_command("fold square {options} -o out").exit_code == 0
-  })
-}
-
 fn saved_creases(folder: Str) -> List<Crease> {
   pictures.creases(pictures.elements(read_file("{folder}/creases.svg") else panic("not saved")))
 }
@@ -454,30 +334,130 @@ test "wider paper gets the same mountains and valleys, and the same view" (seed:
   })
 }
 
-test "a refusal names wider paper, or what list offers, where those would help" with scenarios {
-  set_time_limit(120s)
-  too_narrow = "some creases would be less than 0.5 mm apart."
-  (options, message) = each(
-    (
-      "truncated-trihexagonal -s 50 -t 0 -r 30",
-      "the layers would collide at this shrink and twist. With 5 repeats on 180 mm, try a twist of 25° to 52° either way.",
-    ),
-    (
-      "truncated-trihexagonal -t 47 -w 150",
-      "{too_narrow} Try a twist of 20° to 45° either way. At most 4 repeats would fit. It would fit on paper 177 mm wide.",
-    ),
-    (
-      "square -s 10 -t 0 -r 140",
-      "{too_narrow} At most 36 repeats would fit. It would fit on paper 700 mm wide.",
-    ),
-    ("square -s 10 -t 0 -r 141", "{too_narrow} At most 36 repeats would fit."),
-    ("square -s 0.2 -t 0", "{too_narrow} Try a shrink nearer 50."),
-    ("triangle -s 98 -t 60 -w 60", "{too_narrow} It would fit on paper 258 mm wide."),
-  )
+// Refusals, in the order of their reasons.
 
+fn expect_refused(options: Str, message: Str) {
   with_tool(() => {
     expect run_command("fold {options} -o out")
       == CommandResult { exit_code: 1, stderr: "twistfold: {message}\n" }
+    expect read_file("out/creases.svg") is none and read_file("out/backlit.svg") is none
+  })
+}
+
+test "a refusal of crossing creases gives the limit for that shrink" with scenarios {
+  (options, limit, twists) = each(
+    ("square -s 50 -t -60", "60.00°", "0° to 58°"),
+    ("square -s 95 -t 88", "87.13°", "0° to 71°"),
+    ("square -t 60 -w 700", "53.13°", "0° to 52°"),
+    ("truncated-square -t 60", "53.13°", "18° to 49°"),  // Less would collide.
+  )
+
+  expect_refused(
+    options,
+    "at this shrink, creases cross once the twist reaches {limit}. Try a twist of {twists} either way.",
+  )
+}
+
+test "a refusal of narrow pleats gives the twists, repeats and paper that fit" with scenarios {
+  set_time_limit(120s)
+  (options, advice) = each(
+    (
+      "square -t 52",
+      "Try a twist of 0° to 51° either way. At most 4 repeats would fit. It would fit on paper 210 mm wide.",
+    ),
+    (
+      "square -t 51 -w 50",
+      "Try a twist of 0° to 48° either way. At most 2 repeats would fit. It would fit on paper 111 mm wide.",
+    ),
+    (
+      "truncated-trihexagonal -t 47 -w 150",
+      "Try a twist of 20° to 45° either way. At most 4 repeats would fit. It would fit on paper 177 mm wide.",
+    ),
+    ("square -t 53", "Try a twist of 0° to 51° either way."),
+    ("square -s 10 -t 0 -r 37", "At most 36 repeats would fit. It would fit on paper 185 mm wide."),
+    (
+      "square -s 10 -t 0 -r 140",
+      "At most 36 repeats would fit. It would fit on paper 700 mm wide.",
+    ),
+    (
+      "truncated-trihexagonal -r 60",
+      "At most 21 repeats would fit. It would fit on paper 504 mm wide.",
+    ),
+    ("square -s 10 -t 0 -r 141", "At most 36 repeats would fit."),
+    ("square -s 0.3 -t 0", "At most 1 repeat would fit."),
+    ("hexagon -r 100000", "At most 58 repeats would fit."),
+    ("square -s 50 -t 0 -r {Int.max_value()}", "At most 180 repeats would fit."),
+    ("square -s 50 -t 0 -r 701 -w 700", "At most 700 repeats would fit."),
+    ("triangle -s 98 -t 60 -w 60", "It would fit on paper 258 mm wide."),
+  )
+
+  expect_refused(options, "some creases would be less than 0.5 mm apart. {advice}")
+}
+
+test "narrow pleats that no one change would mend get list's twists, or another shrink"
+    with scenarios {
+  (options, advice) = each(
+    // With fewer repeats, the first would have no directions and the second would collide.
+    ("hexagon -t 5 -r 200", "With 5 repeats on 180 mm, try a twist of 13° to 50° either way."),
+    (
+      "truncated-square -t 10 -r 100",
+      "With 5 repeats on 180 mm, try a twist of 18° to 49° either way.",
+    ),
+    ("square -s 0.1 -t 0", "Try a shrink nearer 50."),
+    ("square -s 0.2 -t 0", "Try a shrink nearer 50."),
+  )
+
+  expect_refused(options, "some creases would be less than 0.5 mm apart. {advice}")
+}
+
+test "a refusal for want of directions gives the twists that have some" with scenarios {
+  expect_refused(
+    "hexagon -t 5",
+    "no mountains and valleys pass the local folding tests at so small a twist. Try a twist of 13° to 50° either way.",
+  )
+}
+
+test "a refusal of colliding layers gives only twists that stack" with scenarios {
+  set_time_limit(120s)
+  (options, advice) = each(
+    ("truncated-square -t 17", "Try a twist of 18° to 49° either way."),
+    ("truncated-trihexagonal -s 60 -t -20 -r 1", "Try a twist of 29° to 64° either way."),
+    ("truncated-trihexagonal -s 50 -t 0", "Try a twist of 25° to 52° either way."),
+    (
+      "truncated-trihexagonal -s 50 -t 0 -r 30",
+      "With 5 repeats on 180 mm, try a twist of 25° to 52° either way.",
+    ),
+  )
+
+  expect_refused(options, "the layers would collide at this shrink and twist. {advice}")
+}
+
+test "a refusal of a blank sheet gives only twists that crease it" with scenarios {
+  (options, advice) = each(
+    ("-s 90 -t 45", "With 5 repeats on 180 mm, try a twist of 28° to 76° either way."),
+    ("-s 80 -t 75", "Try a twist of 25° to 69° either way."),
+  )
+
+  expect_refused("triangle {options} -r 1", "no crease would fall on the sheet. {advice}")
+}
+
+test "a refusal leaves the last design's pictures alone" with scenarios {
+  with_tool(() => {
+    expect run_command("fold square -o out").exit_code == 0
+    before = read_file("out/creases.svg")
+    expect run_command("fold square -t 60 -o out") == CommandResult {
+      exit_code: 1,
+      stderr: "twistfold: at this shrink, creases cross once the twist reaches 53.13°. Try a twist of 0° to 51° either way.\n",
+    }
+
+    expect read_file("out/creases.svg") == before
+  })
+}
+
+test "the twists and repeats that are advised for 50 and 700 mm fold on that paper" with scenarios {
+  options = each("-t 48 -w 50", "-t 51 -r 2 -w 50", "-t 52 -w 700")
+  with_tool(() => {
+    expect run_command("fold square {options} -o out").exit_code == 0
   })
 }
 
@@ -533,20 +513,4 @@ fn check_advice(refusal: Refusal, design: Design) {
   }
 
   expect advice.is_empty()
-}
-
-test "a blank sheet is refused, and never suggested" with scenarios {
-  (options, advice) = each(
-    ("-s 90 -t 45", "With 5 repeats on 180 mm, try a twist of 28° to 76° either way."),
-    ("-s 80 -t 75", "Try a twist of 25° to 69° either way."),
-  )
-
-  with_tool(() => {
-    expect run_command("fold triangle {options} -r 1 -o out") == CommandResult {
-      exit_code: 1,
-      stderr: "twistfold: no crease would fall on the sheet. {advice}\n",
-    }
-
-    expect read_file("out/creases.svg") is none and read_file("out/backlit.svg") is none
-  })
 }

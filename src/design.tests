@@ -5,7 +5,7 @@ import ./model
 import ./pattern { Crease }
 import ./pictures { elements }
 import ./plane { Segment }
-import ./samples { accepted_design, any_design }
+import ./samples { accepted_design, any_design, refusal_of }
 import ./stack_model
 
 const usual = Design { tiling: :hexagon, shrink: 40.0, turn: 30.0, repeats: 2, shape: :square }
@@ -23,7 +23,7 @@ test "a blank sheet is the last reason to refuse a design" {
   (shrink, turn, reason) =
     each((90.0, 84.0, Refusal.creases_merge), (99.0, 20.0, Refusal.no_directions))
   design = Design { ..blank, shrink, turn }
-  expect model.is_blank(design) and design.refusal() == reason
+  expect model.is_blank(design) and refusal_of(design) == reason
 }
 
 // The triangle tiling has the only facet that can hold a whole sheet, so random designs seldom do.
@@ -31,7 +31,7 @@ test "a large middle facet is refused just when the model's sheet is blank" (see
   var rng = random.new(seed)
   shrink = 75.0 + 25.0 * rng.float()
   design = Design { ..blank, shrink, turn: 180.0 * rng.float() - 90.0, shape: each(Shape.all) }
-  expect (design.refusal() == :no_creases)
+  expect (refusal_of(design) == :no_creases)
     == (model.is_blank(design) and stack_model.refusal(design) == :no_creases)
 }
 
@@ -88,21 +88,10 @@ test "a suggested range never has a gap in it" {
   expect longest_run([false, true]) == (1, 1) and longest_run([false, false]) is none
 }
 
-fn Design.refusal(self) -> Refusal? {
-  _ = @pattern() catch refusal { return refusal }
-  none
-}
-
-// The same, without laying out the sheet.
-fn Design.plan_refusal(self) -> Refusal? {
-  _ = @plan() catch refusal { return refusal }
-  none
-}
-
 test "a design is refused just when the plain model says, and for its reason" (seed: u64) {
   set_time_limit(120s)
   design = any_design(seed)
-  expect design.refusal() == stack_model.refusal(design)
+  expect refusal_of(design) == stack_model.refusal(design)
 }
 
 test "the repeats that are accepted end just where the model's pleats get too narrow" (seed: u64) {
@@ -131,7 +120,10 @@ test "the repeats and twists that are suggested are just those that the model ac
   for degrees in -90..=90 {
     turned = Design { ..design, turn: F64(degrees) }
     is_suggested = turns is some((low, high)) and low <= degrees.abs() <= high
-    refusal = turned.plan_refusal()
+
+    // Laying out so many sheets would be too slow, so this only plans them.
+    var refusal: Refusal? = none
+    _ = turned.plan() catch reason { refusal = reason }
     expect is_suggested == (refusal is none)
     expect model.local_refusal(turned)
       == if refusal is some(:layers_collide | :no_creases) { none } else { refusal }
@@ -149,8 +141,8 @@ test "the repeats and twists that are suggested are just those that the model ac
 // With no twist, the square grid's pleats are as wide as what a tile of 180 mm loses or keeps.
 test "a pleat can be as narrow as 0.5 mm" {
   grid = Design { ..usual, tiling: :square, turn: 0.0, repeats: 1 }
-  expect Design { ..grid, shrink: each(0.2778, 99.7222) }.refusal() is none
-  expect Design { ..grid, shrink: each(0.2777, 99.7223) }.refusal() == :creases_merge
+  expect refusal_of(Design { ..grid, shrink: each(0.2778, 99.7222) }) is none
+  expect refusal_of(Design { ..grid, shrink: each(0.2777, 99.7223) }) == :creases_merge
 }
 
 // With nine repeats a tile is 20 mm wide, and 2.5% of that is 0.5 mm.
@@ -309,7 +301,7 @@ test "a square twist is accepted however slight, even in a single stack" {
 // One repeat has pleats over 0.5 mm across, where the trial piece's are under that.
 test "the trial piece's pleats may be too narrow to fold" {
   design = Design { ..usual, tiling: :square, turn: 52.7, repeats: 1 }
-  expect design.is_accepted() and Design { ..design, repeats: 4 }.refusal() == :creases_merge
+  expect design.is_accepted() and refusal_of(Design { ..design, repeats: 4 }) == :creases_merge
 }
 
 test "the directions are the same whatever the repeats and the sheet" (seed: u64) {

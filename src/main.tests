@@ -3,7 +3,7 @@ import file_details
 import server/scenarios { CommandResult, check_concurrent, power_loss, read_file, run_command }
 import ./pattern { Crease }
 import ./pictures
-import ./samples { accepted_design }
+import ./samples { accepted_design, refusal_of }
 
 fn with_tool(scene: fn()) {
   scenarios.run(main, autostart: false, files: [("taken", "mine\n")], scene)
@@ -490,11 +490,6 @@ test "the twists and repeats that are advised for 50 and 700 mm fold on that pap
   })
 }
 
-fn folds(design: Design) -> Bool {
-  _ = design.pattern() catch Refusal(_) { return false }
-  true
-}
-
 // Takes the first sentence if it begins with those words, and returns the numbers in it.
 fn take_advice(edit sentences: List<Str>, start: Str) -> List<Int>? {
   if not (try sentences.first()).starts_with(start) { return none }
@@ -502,7 +497,9 @@ fn take_advice(edit sentences: List<Str>, start: Str) -> List<Int>? {
 }
 
 fn folds_either_way(design: Design, turns: [Int]) -> Bool {
-  turns.all(turn => [turn, -turn].all(signed => folds(Design { ..design, turn: F64(signed) })))
+  turns.all(
+    turn => [turn, -turn].all(signed => refusal_of(Design { ..design, turn: F64(signed) }) is none)
+  )
 }
 
 test "all of a refusal's advice works, and it's only general if nothing else helps" (seed: u64) {
@@ -521,14 +518,15 @@ fn check_advice(refusal: Refusal, design: Design) {
   }
 
   if take_advice(edit advice, "At most") is some([repeats]) {
-    expect folds(Design { ..design, repeats })
-      and not folds(Design { ..design, repeats: repeats + 1 })
+    expect refusal_of(Design { ..design, repeats }) is none
+      and refusal_of(Design { ..design, repeats: repeats + 1 }) is not none
   }
 
   if take_advice(edit advice, "It would fit on paper") is some([width]) {
-    expect folds(Design { ..design, width }) and not folds(Design { ..design, width: width - 1 })
+    expect refusal_of(Design { ..design, width }) is none
+      and refusal_of(Design { ..design, width: width - 1 }) is not none
   } else {
-    expect not folds(Design { ..design, width: 700 })
+    expect refusal_of(Design { ..design, width: 700 }) is not none
   }
 
   if advice.size == all.size {

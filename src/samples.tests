@@ -1,6 +1,6 @@
 // Patterns and designs for other tests to look at.
 import random
-import ./design { Design }
+import ./design { Design, Refusal }
 import ./model
 import ./pattern { Layout, Pattern }
 import ./pleats
@@ -32,6 +32,12 @@ pub fn single_twist() -> Pattern {
   sample(:square, :square, scale: 360.0, shrink: 90.0, turn: turn)
 }
 
+// Why the program refuses the design, when it's asked for the whole pattern as `fold` does.
+pub fn refusal_of(design: Design) -> Refusal? {
+  _ = design.pattern() catch refusal { return refusal }
+  none
+}
+
 // Any design with a few repeats. About half are refused. It comes from a seed, since
 // generated numbers would crowd at the ends of their ranges.
 pub fn any_design(seed: u64) -> Design {
@@ -45,13 +51,12 @@ pub fn tried_design(seed: u64) -> Design {
   draw_tried_design(edit rng)
 }
 
-// The first design that the seed gives, of those that aren't refused. The model of stacking is too
-// slow to ask for every test, so the program says which collide. src/trial.tests compares the two.
+// The first design that the seed gives, of those that aren't refused.
 pub fn accepted_design(seed: u64) -> Design {
   var rng = random.new(seed)
   loop {
     design = draw_design(edit rng)
-    if is_accepted(design) { return design }
+    if passes_model_and_trial(design) { return design }
   }
 }
 
@@ -64,7 +69,7 @@ pub fn crowded_design(seed: u64) -> Design {
     var design = Design { ..draw_design(edit rng), width: 50 + rng.below(20) }
     facets_per_cell = design.tiling.cell().tiles.sum(tile => tile.sides)
     if is_dense { design.repeats = (1500 / facets_per_cell).isqrt() }
-    if not is_accepted(design) { continue }
+    if not passes_model_and_trial(design) { continue }
 
     var most = design.repeats
     while model.local_refusal(Design { ..design, repeats: most + 1 }) is none { most += 1 }
@@ -73,10 +78,13 @@ pub fn crowded_design(seed: u64) -> Design {
   }
 }
 
-fn is_accepted(design: Design) -> Bool {
+// The model of stacking is too slow to ask for every test, so the program says which designs
+// collide. src/trial.tests compares the two.
+fn passes_model_and_trial(design: Design) -> Bool {
   if model.local_refusal(design) is not none or model.is_blank(design) { return false }
-  _ = design.pattern() catch :layers_collide { return false }
-  true
+  refusal = refusal_of(design)
+  expect refusal is none | some(:layers_collide)
+  refusal is none
 }
 
 fn draw_tried_design(edit rng: random.Rng) -> Design {

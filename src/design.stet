@@ -1,5 +1,4 @@
 // Turns the folder's choices into a crease pattern, or says why they can't be folded.
-import parallel
 import ./inspection
 import ./pattern { Layout, Pattern }
 import ./pleats { Folds }
@@ -11,6 +10,8 @@ import ./twist { Shrink, Turn, Twist }
 
 // How many times the tiling repeats across the sheet.
 pub type Repeats = Int where it >= 1, "has to be at least 1"
+
+pub const usual_repeats = 5
 
 pub data Design {
   tiling: Tiling,
@@ -124,14 +125,14 @@ pub proof fn width_only_refuses_narrow_pleats(design: Design, width: Width) {
 }
 
 // Everything that can refuse a design is here, and none of it takes longer for more repeats.
-fn Design.plan(self) -> (Layout, List<Folds>) {
+pub fn Design.plan(self) -> (Layout, List<Folds>) {
   layout = @layout()
   folds = @folds(layout)
   if not layout.has_crease_on(@shape.outline()) { fail Refusal.no_creases }
   (layout, folds)
 }
 
-fn Design.layout(self) -> Layout {
+pub fn Design.layout(self) -> Layout {
   twist = Twist.of(@shrink, @turn) else fail Refusal.creases_cross
   layout = Layout { repeat: Repeat(@tiling), twist, scale: @scale() }
   gap = layout.narrowest_pleat() * sheet.enlargement(@width)
@@ -151,86 +152,9 @@ fn Design.folds(self, layout: Layout) -> List<Folds> {
   trial.choose(piece, usual) else fail Refusal.layers_collide
 }
 
-fn Design.is_accepted(self) -> Bool {
+pub fn Design.is_accepted(self) -> Bool {
   _ = @plan() catch Refusal(_) { return false }
   true
-}
-
-// The ends of the longest run of whole degrees of twist that would be accepted in both directions,
-// with the other choices as they are. Each is tried, since nothing says that collisions leave no
-// gaps.
-pub fn Design.working_turns(self) -> (Int, Int)? {
-  claim if result is some((least, most)) {
-    0 <= least <= most < 90 and every degrees in least..=most {
-      (Design { ..self, turn: F64(degrees) }).is_accepted()
-        and (Design { ..self, turn: F64(-degrees) }).is_accepted()
-    }
-  }
-
-  longest_run(parallel.filled_by(90, degrees => @works_either_way(degrees)))
-}
-
-fn Design.works_either_way(self, degrees: Int) -> Bool {
-  require 0 <= degrees < 90
-
-  (Design { ..self, turn: F64(degrees) }).is_accepted()
-    and (Design { ..self, turn: F64(-degrees) }).is_accepted()
-}
-
-// The first and last index of the longest run of true items. The earlier wins a tie.
-fn longest_run(works: [Bool]) -> (Int, Int)? {
-  claim if result is some((first, last)) {
-    0 <= first <= last < works.size and every i in first..=last { works[i] }
-  }
-
-  claim (result is none) == not works.has(true)
-
-  var longest: (Int, Int)? = none, start = 0
-  for at, does_work in works {
-    if not does_work {
-      start = at + 1
-    } else if longest is not some((first, last)) or at - start > last - first {
-      longest = (start, at)
-    }
-  }
-
-  longest
-}
-
-// The most repeats below this design's that would be accepted, with the other choices as they are.
-// More repeats only narrow the pleats, so no count is accepted after one that's too narrow.
-pub fn Design.fewer_repeats(self) -> Repeats? {
-  claim if result is some(repeats) {
-    repeats < @repeats and (Design { ..self, repeats }).is_accepted()
-  }
-
-  var most: Repeats? = none
-  for repeats in 1..@repeats {
-    _ = Design { ..self, repeats }.layout() catch Refusal(_) { break }
-    most = repeats
-  }
-
-  // The directions don't depend on the count, so they only need trying once. And if this sheet is
-  // blank then so is any with fewer repeats, since that shows just its middle.
-  if (Design { ..self, repeats: try most }).is_accepted() { most } else { none }
-}
-
-// The least width that would be accepted, with the other choices as they are.
-pub fn Design.least_width(self) -> Width? {
-  claim (result is not none) == (Design { ..self, width: 700 }).is_accepted()
-  claim if result is some(least) {
-    (Design { ..self, width: least }).is_accepted()
-      and every width in 50..least { not (Design { ..self, width }).is_accepted() }
-  }
-
-  // This saves repeating a failed trial at each width. Narrow pleats are refused before the trial.
-  if not (Design { ..self, width: sheet.most_width }).is_accepted() { return none }
-
-  for width in sheet.least_width..sheet.most_width {
-    if (Design { ..self, width }).is_accepted() { return width }
-  }
-
-  sheet.most_width
 }
 
 fn Design.scale(self) -> F64 {

@@ -1,9 +1,11 @@
 import cli
 import io
 import system
+import ./advice
 import ./backlit_view { Backlit }
 import ./crease_view
-import ./design { Design, Refusal, Repeats, caution, least_gap }
+import ./design { Design, Refusal, Repeats, caution, usual_repeats }
+import ./explanation { explain, turns_text }
 import ./pattern { Pattern }
 import ./sheet { Shape, Width }
 import ./tiling { Tiling }
@@ -38,7 +40,6 @@ type Command =
   | list(ListOptions)                  // list the tilings, and the twists that work for each
 
 const usual_shrink = 40.0
-const usual_repeats = 5
 
 data ListOptions {
   shrink: Shrink = usual_shrink,  // how much of its width each tile loses
@@ -143,50 +144,10 @@ fn folded_size(backlit: Backlit, width: Width) -> Text {
 fn list(shrink: Shrink) {
   Console.print("{"tiling".pad_end(24)}{"polygons".pad_end(13)}twists at shrink {shrink}%")
   for tiling in Tiling.all {
-    turns = listed_turns(tiling, shrink) else "none in whole degrees"
+    listed = advice.listed_turns(tiling, shrink)
+    turns = listed.map(range => turns_text(range)) else "none in whole degrees"
     Console.print("{tiling.title().pad_end(24)}{tiling.polygons.pad_end(13)}{turns}")
   }
-}
-
-fn listed_turns(tiling: Tiling, shrink: Shrink) -> Text? {
-  working_turns(Design { tiling, shrink, turn: 0.0, repeats: usual_repeats, shape: tiling.sheet })
-}
-
-fn working_turns(design: Design) -> Text? {
-  (least, most) = try design.working_turns()
-  if least == most { "{least}° either way" } else { "{least}° to {most}° either way" }
-}
-
-fn explain(refusal: Refusal, design: Design) -> Text {
-  limit = twist.crossing_limit(design.shrink).to_fixed(2)
-  reason: Text = match refusal {
-    :creases_cross => "at this shrink, creases cross once the twist reaches {limit}°"
-    :creases_merge => "some creases would be less than {least_gap} mm apart"
-    :no_directions => "no mountains and valleys pass the local folding tests at so small a twist"
-    :layers_collide => "the layers would collide at this shrink and twist"
-    :no_creases => "no crease would fall on the sheet"
-  }
-
-  "{reason}. {advice(refusal, design)}"
-}
-
-fn advice(refusal: Refusal, design: Design) -> Text {
-  var changes = List<Text>()
-  if working_turns(design) is some(turns) { changes.push("Try a twist of {turns}.") }
-  if refusal == :creases_merge {
-    if design.fewer_repeats() is some(most) {
-      changes.push("At most {most.with_noun("repeat", "repeats")} would fit.")
-    }
-
-    if design.least_width() is some(width) {
-      changes.push("It would fit on paper {width} mm wide.")
-    }
-  }
-
-  if not changes.is_empty() { return changes.join(" ") }
-
-  turns = listed_turns(design.tiling, design.shrink) else return "Try a shrink nearer 50."
-  "With {usual_repeats} repeats on {sheet.usual_width} mm, try a twist of {turns}."
 }
 
 fn run_fold(tiling: Tiling, options: FoldOptions) -> u8 {

@@ -1,10 +1,10 @@
 // The paper, in millimeters, with its center at the origin.
 import ./plane { Polygon, polar }
 
-pub const least_width = 50
-pub const most_width = 700
+pub const min_width = 50
+pub const max_width = 700
 
-pub type Width = Int where least_width <= it <= most_width, "has to be from 50 to 700 mm"
+pub type Width = Int where min_width <= it <= max_width, "has to be from 50 to 700 mm"
 
 // With its margins, a sheet this wide prints on A4 or Letter. Every design is laid out and folded
 // at this width, and only enlarged afterward, so that no rounding can make it differ at another.

@@ -22,13 +22,13 @@ pub data Design {
   width: Width = sheet.usual_width,
 }
 
-pub type Refusal = creases_cross | creases_merge | no_directions | layers_collide | no_creases
+pub type Refusal = creases_cross | narrow_pleats | no_directions | layers_collide | no_creases
 
 // Nobody can fold a pleat that's narrower than this, in millimeters.
-pub const least_gap = 0.5
+pub const least_pleat_width = 0.5
 
 // A pleat of exactly that width can measure a little less, but not by this much.
-const gap_rounding = 1e-12
+const pleat_rounding = 1e-12
 
 // The pattern is on the usual sheet. The design's width only decides whether it's too fine to fold.
 pub fn Design.pattern(self) -> Pattern {
@@ -59,10 +59,10 @@ pub fn Design.pattern(self) -> Pattern {
     }
   }
 
-  // Creases merge just when a pleat would print under 0.5 mm across, by more than rounding.
+  // Pleats are too narrow just when one would print under 0.5 mm across, by more than rounding.
   claim if Twist.of(@shrink, @turn) is some(twist) {
     laid_out = Layout { repeat: Repeat(@tiling), twist, scale: @scale() }.narrowest_pleat()
-    (fails Refusal.creases_merge) == (laid_out * (F64(@width) / 180.0) < 0.5 - 1e-12)
+    (fails Refusal.narrow_pleats) == (laid_out * (F64(@width) / 180.0) < 0.5 - 1e-12)
   }
 
   // The directions that are laid out pass the local tests at every corner.
@@ -91,7 +91,7 @@ pub fn Design.pattern(self) -> Pattern {
   }
 
   // The width has no say in the layout, in its directions, or in whether it has any or is blank.
-  claim if Twist.of(@shrink, @turn) is some(twist) and not (fails Refusal.creases_merge) {
+  claim if Twist.of(@shrink, @turn) is some(twist) and not (fails Refusal.narrow_pleats) {
     at_180 = Design { ..self, width: 180 }
     laid_out = Layout { repeat: Repeat(@tiling), twist, scale: at_180.scale() }
     if succeeds {
@@ -120,7 +120,7 @@ pub proof fn width_never_changes_the_pattern(design: Design, width: Width) {
 // A design that folds at one width is only refused at another for its narrow pleats.
 pub proof fn width_only_refuses_narrow_pleats(design: Design, width: Width) {
   claim if design.pattern() returns _ and (Design { ..design, width }).pattern() fails refusal {
-    refusal == :creases_merge
+    refusal == :narrow_pleats
   }
 }
 
@@ -135,8 +135,8 @@ pub fn Design.plan(self) -> (Layout, List<Folds>) {
 pub fn Design.layout(self) -> Layout {
   twist = Twist.of(@shrink, @turn) else fail Refusal.creases_cross
   layout = Layout { repeat: Repeat(@tiling), twist, scale: @scale() }
-  gap = layout.narrowest_pleat() * sheet.enlargement(@width)
-  if gap < least_gap - gap_rounding { fail Refusal.creases_merge }
+  narrowest = layout.narrowest_pleat() * sheet.enlargement(@width)
+  if narrowest < least_pleat_width - pleat_rounding { fail Refusal.narrow_pleats }
   layout
 }
 

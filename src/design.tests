@@ -14,14 +14,14 @@ const blank = Design { tiling: :triangle, shrink: 90.0, turn: 45.0, repeats: 1, 
 test "each kind of refusal" {
   expect Design { ..usual, turn: 54.0 }.pattern() fails :creases_cross
   expect Design { ..usual, turn: 5.0 }.pattern() fails :no_directions
-  expect Design { ..usual, turn: 53.13 }.pattern() fails :creases_merge
+  expect Design { ..usual, turn: 53.13 }.pattern() fails :narrow_pleats
   expect Design { ..usual, tiling: :truncated_square, turn: 17.0 }.pattern() fails :layers_collide
   expect blank.pattern() fails :no_creases
 }
 
 test "a blank sheet is the last reason to refuse a design" {
   (shrink, turn, reason) =
-    each((90.0, 84.0, Refusal.creases_merge), (99.0, 20.0, Refusal.no_directions))
+    each((90.0, 84.0, Refusal.narrow_pleats), (99.0, 20.0, Refusal.no_directions))
   design = Design { ..blank, shrink, turn }
   expect model.is_blank(design) and refusal_of(design) == reason
 }
@@ -40,9 +40,9 @@ test "extreme numbers are refused before any work is done" {
     ..usual,
     turn: 0.0,
     shrink: each(1e-300, 99.999999),
-  }.pattern() fails :creases_merge
+  }.pattern() fails :narrow_pleats
 
-  expect Design { ..usual, repeats: Int.max_value() }.pattern() fails :creases_merge
+  expect Design { ..usual, repeats: Int.max_value() }.pattern() fails :narrow_pleats
 }
 
 test "a square sheet has as many twists across as were asked for" {
@@ -83,7 +83,7 @@ test "a design is refused just when the plain model says, and for its reason" (s
 test "the repeats that are accepted end just where the model's pleats get too narrow" (seed: u64) {
   var design = accepted_design(seed)
   while model.local_refusal(design) is none { design.repeats += 1 }
-  expect design.plan() fails :creases_merge
+  expect design.plan() fails :narrow_pleats
   expect Design { ..design, repeats: design.repeats - 1 }.is_accepted()
 }
 
@@ -91,7 +91,7 @@ test "the repeats that are accepted end just where the model's pleats get too na
 test "a pleat can be as narrow as 0.5 mm" {
   grid = Design { ..usual, tiling: :square, turn: 0.0, repeats: 1 }
   expect refusal_of(Design { ..grid, shrink: each(0.2778, 99.7222) }) is none
-  expect refusal_of(Design { ..grid, shrink: each(0.2777, 99.7223) }) == :creases_merge
+  expect refusal_of(Design { ..grid, shrink: each(0.2777, 99.7223) }) == :narrow_pleats
 }
 
 // With nine repeats a tile is 20 mm wide, and 2.5% of that is 0.5 mm.
@@ -100,7 +100,7 @@ test "exactly 0.5 mm is accepted however it rounds, and a hair less isn't" {
   grid = Design { ..usual, tiling: :square, turn: 0.0, repeats: 9 * nines }
   (shrink, hair) = each((2.5 * F64(nines), -1e-9), (100.0 - 2.5 * F64(nines), 1e-9))
   expect Design { ..grid, shrink }.is_accepted()
-  expect Design { ..grid, shrink: shrink + hair }.plan() fails :creases_merge
+  expect Design { ..grid, shrink: shrink + hair }.plan() fails :narrow_pleats
 }
 
 // The first has tiles of 1 mm, and the others have one tile as wide as the sheet.
@@ -114,7 +114,7 @@ test "the limit is 0.5 mm on the printed sheet, at every width" {
     ] {
       grid = Design { ..usual, tiling: :square, shrink, turn: 0.0, repeats, width }
       _ = grid.layout()
-      expect Design { ..grid, shrink: shrink + hair }.plan() fails :creases_merge
+      expect Design { ..grid, shrink: shrink + hair }.plan() fails :narrow_pleats
     }
   }
 }
@@ -250,14 +250,14 @@ test "a square twist is accepted however slight, even in a single stack" {
 // One repeat has pleats over 0.5 mm across, where the trial piece's are under that.
 test "the trial piece's pleats may be too narrow to fold" {
   design = Design { ..usual, tiling: :square, turn: 52.7, repeats: 1 }
-  expect design.is_accepted() and refusal_of(Design { ..design, repeats: 4 }) == :creases_merge
+  expect design.is_accepted() and refusal_of(Design { ..design, repeats: 4 }) == :narrow_pleats
 }
 
 test "the directions are the same whatever the repeats and the sheet" (seed: u64) {
   design = accepted_design(seed)
   other = Design { ..design, repeats: design.repeats + Int(seed % 9), shape: each(Shape.all) }
   if model.is_blank(other) { return }
-  (_, folds) = other.plan() catch :creases_merge { return }
+  (_, folds) = other.plan() catch :narrow_pleats { return }
   expect folds == Design { ..design, repeats: 1, shape: :square }.plan().1
 }
 

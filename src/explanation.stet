@@ -1,6 +1,6 @@
 // Puts a refusal into words: why the design was refused, and then what to try.
 import ./advice { TurnRange }
-import ./design { Design, Refusal, least_gap, usual_repeats }
+import ./design { Design, Refusal, least_pleat_width, usual_repeats }
 import ./sheet
 import ./twist
 
@@ -14,7 +14,7 @@ fn reason(refusal: Refusal, design: Design) -> Text {
   limit = twist.crossing_limit(design.shrink).to_fixed(2)
   match refusal {
     :creases_cross => "at this shrink, creases cross once the twist reaches {limit}°"
-    :creases_merge => "some creases would be less than {least_gap} mm apart"
+    :narrow_pleats => "some creases would be less than {least_pleat_width} mm apart"
     :no_directions => "no mountains and valleys pass the local folding tests at so small a twist"
     :layers_collide => "the layers would collide at this shrink and twist"
     :no_creases => "no crease would fall on the sheet"
@@ -28,7 +28,7 @@ fn single_changes(refusal: Refusal, design: Design) -> List<Text> {
     changes.push("Try a twist of {turns_text(turns)}.")
   }
 
-  if refusal == :creases_merge {
+  if refusal == :narrow_pleats {
     if advice.fewer_repeats(design) is some(most) {
       changes.push("At most {most.with_noun("repeat", "repeats")} would fit.")
     }

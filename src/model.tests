@@ -77,7 +77,7 @@ pub fn local_refusal(design: Design) -> Refusal? {
     widest_angle = max(widest_angle, min(sine, 1.0).asin().to_degrees())
   }
 
-  if narrowest < 0.5 - 1e-12 { return :creases_merge }
+  if narrowest < 0.5 - 1e-12 { return :narrow_pleats }
   if widest_angle > F64(widest_pleat(design.tiling)) + 1e-7 { :no_directions } else { none }
 }
 

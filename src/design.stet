@@ -2,7 +2,7 @@
 import ./inspection
 import ./pattern { Layout, Pattern }
 import ./pleats { Folds }
-import ./repeat { Repeat }
+import ./block { Block }
 import ./sheet { Shape, Width }
 import ./tiling { Tiling }
 import ./trial
@@ -44,14 +44,14 @@ pub fn Design.pattern(self) -> Pattern {
   // Nobody is told that no directions work when some do.
   claim if fails Refusal.no_directions and Twist.of(@shrink, @turn) is some(twist) {
     every folds: List<Folds> {
-      not pleats.fold_flat(Repeat(@tiling), twist.pleat_angle, folds)
+      not pleats.fold_flat(Block(@tiling), twist.pleat_angle, folds)
     }
   }
 
   // Nobody is told that the layers would collide when some allowed directions stack the trial
   // piece.
   claim if fails Refusal.layers_collide and Twist.of(@shrink, @turn) is some(twist) {
-    piece = Layout { repeat: Repeat(@tiling), twist, scale: Design { ..self, repeats: 4 }.scale() }
+    piece = Layout { block: Block(@tiling), twist, scale: Design { ..self, repeats: 4 }.scale() }
     if trial.rules_for(piece) is some(rules) {
       every folds: List<Folds> {
         not (trial.are_allowed(piece, folds) and rules.permit(pleats.as_answer(folds)))
@@ -61,13 +61,13 @@ pub fn Design.pattern(self) -> Pattern {
 
   // Pleats are too narrow just when one would print under 0.5 mm across, by more than rounding.
   claim if Twist.of(@shrink, @turn) is some(twist) {
-    laid_out = Layout { repeat: Repeat(@tiling), twist, scale: @scale() }.narrowest_pleat()
+    laid_out = Layout { block: Block(@tiling), twist, scale: @scale() }.narrowest_pleat()
     (fails Refusal.narrow_pleats) == (laid_out * (F64(@width) / 180.0) < 0.5 - 1e-12)
   }
 
   // The directions that are laid out pass the local tests at every corner.
   claim before Layout.pattern(layout, folds, _) {
-    pleats.fold_flat(layout.repeat, layout.twist.pleat_angle, folds)
+    pleats.fold_flat(layout.block, layout.twist.pleat_angle, folds)
   }
 
   // The directions that are laid out stack the trial piece.
@@ -84,7 +84,7 @@ pub fn Design.pattern(self) -> Pattern {
 
   // What's laid out is the tiling and the twist that were asked for, on the sheet that was.
   claim before Layout.pattern(layout, _, outline) {
-    identical(layout.repeat, Repeat(@tiling))
+    identical(layout.block, Block(@tiling))
       and Twist.of(@shrink, @turn) is some(twist)
       and identical(layout.twist, twist)
       and identical(outline, @shape.outline()[..])
@@ -93,7 +93,7 @@ pub fn Design.pattern(self) -> Pattern {
   // The width has no say in the layout, in its directions, or in whether it has any or is blank.
   claim if Twist.of(@shrink, @turn) is some(twist) and not (fails Refusal.narrow_pleats) {
     at_180 = Design { ..self, width: 180 }
-    laid_out = Layout { repeat: Repeat(@tiling), twist, scale: at_180.scale() }
+    laid_out = Layout { block: Block(@tiling), twist, scale: at_180.scale() }
     if succeeds {
       at_180.folds(laid_out) returns chosen
         and laid_out.has_crease_on(@shape.outline())
@@ -134,7 +134,7 @@ pub fn Design.plan(self) -> (Layout, List<Folds>) {
 
 pub fn Design.layout(self) -> Layout {
   twist = Twist.of(@shrink, @turn) else fail Refusal.creases_cross
-  layout = Layout { repeat: Repeat(@tiling), twist, scale: @scale() }
+  layout = Layout { block: Block(@tiling), twist, scale: @scale() }
   narrowest = layout.narrowest_pleat() * sheet.enlargement(@width)
   if narrowest < least_pleat_width - pleat_rounding { fail Refusal.narrow_pleats }
   layout
@@ -143,9 +143,9 @@ pub fn Design.layout(self) -> Layout {
 // These are the same whatever the repeats, the sheet and its width.
 fn Design.folds(self, layout: Layout) -> List<Folds> {
   usual = if @tiling == :square and @turn == 0.0 {
-    pleats.plain(layout.repeat, layout.twist.pleat_angle)
+    pleats.plain(layout.block, layout.twist.pleat_angle)
   } else {
-    pleats.choose(layout.repeat, layout.twist.pleat_angle) else fail Refusal.no_directions
+    pleats.choose(layout.block, layout.twist.pleat_angle) else fail Refusal.no_directions
   }
 
   piece = Layout { ..layout, scale: Design { ..self, repeats: trial.repeats }.scale() }

@@ -231,14 +231,14 @@ test "every other design starts from the directions that the search finds" {
     (Tiling.truncated_trihexagonal, 10.0, 0.0),
   )
   (layout, folds) = Design { ..usual, tiling, shrink, turn, repeats: 4 }.plan()
-  found = pleats.choose(layout.repeat, layout.twist.pleat_angle) else panic("it doesn't fold")
+  found = pleats.choose(layout.block, layout.twist.pleat_angle) else panic("it doesn't fold")
   expect folds == trial.choose(layout, found)
 }
 
 test "plain pleats are kept, at any shrink" {
   (layout, folds) =
     Design { ..usual, tiling: :square, shrink: F64(5 * each(1..20)), turn: 0.0 }.plan()
-  expect folds == pleats.plain(layout.repeat, layout.twist.pleat_angle)
+  expect folds == pleats.plain(layout.block, layout.twist.pleat_angle)
 }
 
 // Here folds are neither quite along the same line nor clear of each other.

@@ -67,7 +67,7 @@ pub fn reflections(facets: [Polygon]) -> List<Motion> {
 }
 
 // The rotation that brings the folded rows back in line with the flat ones. Of the step from a
-// facet to its copy in another repeat, the `middle` part runs over facets that fold as the middle
+// facet to its copy in another block, the `middle` part runs over facets that fold as the middle
 // one does. The rest runs over pleats, which are mirrored in those facets' sides.
 fn straightening(middle: Point) -> Point {
   folded_step = middle + mirror(unmoved.x_axis - middle, middle.perpendicular())

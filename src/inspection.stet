@@ -1,5 +1,5 @@
 // Measures a finished pattern as a folder would, from its lines alone. The search only saw one
-// repeat and the angles that it was told of, so this shares none of its tests.
+// block and the angles that it was told of, so this shares none of its tests.
 import ./pattern { Crease, Pattern }
 import ./plane { Point, PointKey }
 import ./vertex { Direction }

@@ -9,7 +9,7 @@ import ./vertex { Direction }
 
 // The widest pleat that can fold, worked out by hand. Past 60 degrees, the sides of an equilateral
 // tile or hub would have to alternate, and three can't. In 3.12.12, the hubs' corners of 30 degrees
-// force the same on each triangle. Neither depends on how large the repeat is.
+// force the same on each triangle. Neither depends on how large the block is.
 pub table widest_pleat(tiling: Tiling) -> Int {
   :square or :truncated_square or :truncated_trihexagonal => 90
   :truncated_hexagonal => 30

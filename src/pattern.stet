@@ -2,7 +2,7 @@
 // millimeters.
 import ./plane { Bounds, Point, Polygon, Segment }
 import ./pleats { Folds }
-import ./repeat { Repeat, Spot, lowest_corner, ring }
+import ./block { Block, Spot, lowest_corner, ring }
 import ./twist { Twist }
 import ./vertex { Direction, degree }
 
@@ -24,20 +24,20 @@ pub data Pattern {
 }
 
 // The part of a crease that's on the sheet, and the indexes of the facets on either side of it.
-// `crease` says which of the repeat's creases it's a copy of, as the search numbers them.
+// `crease` says which of the block's creases it's a copy of, as the search numbers them.
 pub data Seam { line: Segment, crease: Size, pleat: Size, polygon: Size }
 
 // A pattern's facets and how they're joined, before its creases have any directions.
 pub data Patch { sheet: Polygon, facets: List<Polygon>, seams: List<Seam> }
 
 // `scale` is the length of a tile's side before it shrinks.
-pub data Layout { repeat: Repeat, twist: Twist, scale: F64 }
+pub data Layout { block: Block, twist: Twist, scale: F64 }
 
 // A point that's closer than this to the sheet's edge is on the edge, but for rounding.
 pub const edge_tolerance = 1e-9
 
 pub fn Layout.pattern(self, folds: [Folds], sheet: [Point]) -> Pattern {
-  claim if folds.size == @repeat.corners.size and @has_crease_on(sheet) { result.creases.size > 0 }
+  claim if folds.size == @block.corners.size and @has_crease_on(sheet) { result.creases.size > 0 }
 
   // Every crease starts at one of a pleat's two angles, and ends at the other.
   var pattern = Pattern {
@@ -51,7 +51,7 @@ pub fn Layout.pattern(self, folds: [Folds], sheet: [Point]) -> Pattern {
   }
 
   // Until a crease is added, the spot that's known to have one is still ahead.
-  spec known = if folds.size == @repeat.corners.size { @creased_spot(sheet) } else { none }
+  spec known = if folds.size == @block.corners.size { @creased_spot(sheet) } else { none }
   (columns, rows) = @reach(sheet)
   for row in -rows..=rows {
     invariant if pattern.creases.is_empty() and known is some(at) { row <= at.row }
@@ -67,8 +67,8 @@ pub fn Layout.pattern(self, folds: [Folds], sheet: [Point]) -> Pattern {
         }
 
         spot = Spot { corner, column, row }
-        pattern.add_crease(@line(spot, @repeat.around_tile(spot)), fold.side)
-        pattern.add_crease(@line(spot, @repeat.across_side(spot)), fold.end)
+        pattern.add_crease(@line(spot, @block.around_tile(spot)), fold.side)
+        pattern.add_crease(@line(spot, @block.across_side(spot)), fold.end)
         for facet in @facets_of(spot) { pattern.add_facet(facet.map(at => @vertex(at))) }
       }
     }
@@ -84,13 +84,13 @@ fn Layout.creased_spot(self, sheet: [Point]) -> Spot? {
   claim if result is some(spot) {
     -1 <= spot.row <= 1
       and -1 <= spot.column <= 1
-      and 0 <= spot.corner < @repeat.corners.size
+      and 0 <= spot.corner < @block.corners.size
       and @owns_crease_on(spot, sheet)
   }
 
   for row in -1..=1 {
     for column in -1..=1 {
-      for corner in 0..@repeat.corners.size {
+      for corner in 0..@block.corners.size {
         spot = Spot { corner, column, row }
         if @owns_crease_on(spot, sheet) { return spot }
       }
@@ -101,8 +101,8 @@ fn Layout.creased_spot(self, sheet: [Point]) -> Spot? {
 }
 
 fn Layout.owns_crease_on(self, spot: Spot, sheet: [Point]) -> Bool {
-  on_sheet(@line(spot, @repeat.around_tile(spot)), sheet) is not none
-    or on_sheet(@line(spot, @repeat.across_side(spot)), sheet) is not none
+  on_sheet(@line(spot, @block.around_tile(spot)), sheet) is not none
+    or on_sheet(@line(spot, @block.across_side(spot)), sheet) is not none
 }
 
 pub fn Layout.patch(self, sheet: [Point]) -> Patch {
@@ -117,8 +117,8 @@ pub fn Layout.patch(self, sheet: [Point]) -> Patch {
   // Going from the corner that owns it, a side has its tile on the left, and an end has its pleat.
   var seams = List<Seam>()
   for (from, to), left in left_of {
-    is_side = to == @repeat.around_tile(from)
-    if not is_side and to != @repeat.across_side(from) { continue }
+    is_side = to == @block.around_tile(from)
+    if not is_side and to != @block.across_side(from) { continue }
     right = left_of.get((to, from)) else continue
     line = on_sheet(@line(from, to), sheet) else continue
     seams.push(
@@ -138,12 +138,12 @@ fn Layout.facets_near(self, sheet: [Point]) -> List<List<Spot>> {
   (columns, rows) = @reach(sheet)
   window = Bounds.around(sheet)
   var near = List<List<Spot>>()
-  for corner in 0..@repeat.corners.size {
+  for corner in 0..@block.corners.size {
     for facet in @facets_of(Spot { corner }) {
       bounds = Bounds.around(facet.map(at => @vertex(at)))
       for row in -rows..=rows {
         for column in -columns..=columns {
-          shift = @repeat.cell.shift(column, row) * @scale
+          shift = @block.cell.shift(column, row) * @scale
           if window.meets(Bounds { low: bounds.low + shift, high: bounds.high + shift }) {
             near.push(facet.map(at => Spot { ..at, column: at.column + column, row: at.row + row }))
           }
@@ -158,10 +158,10 @@ fn Layout.facets_near(self, sheet: [Point]) -> List<List<Spot>> {
 // The least distance between two opposite creases of a pleat.
 pub fn Layout.narrowest_pleat(self) -> F64 {
   var shortest = F64.infinity()
-  for corner in 0..@repeat.corners.size {
+  for corner in 0..@block.corners.size {
     spot = Spot { corner }
-    side = @line(spot, @repeat.around_tile(spot)).span().length()
-    end = @line(spot, @repeat.across_side(spot)).span().length()
+    side = @line(spot, @block.around_tile(spot)).span().length()
+    end = @line(spot, @block.across_side(spot)).span().length()
     shortest = min(shortest, min(side, end))
   }
 
@@ -173,7 +173,7 @@ fn Layout.pleat_degrees(self) -> F64 { F64(@twist.pleat_angle) / F64(degree) }
 // The narrowest angle of any tile or hub, in degrees.
 fn Layout.sharpest_corner(self) -> F64 {
   var sharpest = 180.0
-  for tile in @repeat.cell.tiles {
+  for tile in @block.cell.tiles {
     of_hub = 360.0 / F64(tile.sides)
     sharpest = min(sharpest, min(of_hub, 180.0 - of_hub))
   }
@@ -184,15 +184,15 @@ fn Layout.sharpest_corner(self) -> F64 {
 // The origin is in a tile or a hub. A hub has the shape of the centers of the tiles around it, and
 // takes up what they lose.
 fn Layout.middle_factor(self) -> Point {
-  is_tile = @repeat.cell.tiles.any(tile => tile.center == plane.origin)
+  is_tile = @block.cell.tiles.any(tile => tile.center == plane.origin)
   if is_tile { @twist.side } else { plane.polar(1.0, 0.0) - @twist.side }
 }
 
-// How many columns and rows of repeats it takes to cover the sheet, on each side of the origin.
+// How many columns and rows of blocks it takes to cover the sheet, on each side of the origin.
 fn Layout.reach(self, sheet: [Point]) -> (Int, Int) {
   claim result.0 >= 2 and result.1 >= 2
 
-  cell = @repeat.cell
+  cell = @block.cell
   area = cell.across.cross(cell.up) * @scale
   var columns = 0.0, rows = 0.0
   for corner in sheet {
@@ -205,13 +205,13 @@ fn Layout.reach(self, sheet: [Point]) -> (Int, Int) {
   (with_overhang(columns), with_overhang(rows))
 }
 
-// A repeat's facets stick out of its cell, so those of the next two can still reach the sheet.
-fn with_overhang(repeats: F64) -> Int {
-  (repeats.ceil().to_int() else panic("the scale is above 0")) + 2
+// A block's facets stick out of its cell, so those of the next two can still reach the sheet.
+fn with_overhang(blocks: F64) -> Int {
+  (blocks.ceil().to_int() else panic("the scale is above 0")) + 2
 }
 
 fn Layout.vertex(self, spot: Spot) -> Point {
-  @twist.apply(@repeat.tile_center(spot), @repeat.point(spot)) * @scale
+  @twist.apply(@block.tile_center(spot), @block.point(spot)) * @scale
 }
 
 fn Layout.line(self, from: Spot, to: Spot) -> Segment {
@@ -220,13 +220,13 @@ fn Layout.line(self, from: Spot, to: Spot) -> Segment {
 
 // Each tile, hub and pleat belongs to just one of its corners. These are the ones that this has.
 fn Layout.facets_of(self, spot: Spot) -> List<List<Spot>> {
-  tile = ring(spot, at => @repeat.around_tile(at))
-  hub = ring(spot, at => @repeat.around_vertex(at))
+  tile = ring(spot, at => @block.around_tile(at))
+  hub = ring(spot, at => @block.around_vertex(at))
   var facets = [tile, hub].filter(facet => lowest_corner(facet) == spot.corner)
 
-  twin = @repeat.twin(spot)
+  twin = @block.twin(spot)
   if spot.corner < twin.corner {
-    facets.push([spot, @repeat.across_side(spot), twin, @repeat.around_tile(spot)])
+    facets.push([spot, @block.across_side(spot), twin, @block.around_tile(spot)])
   }
 
   facets

@@ -36,8 +36,8 @@ test "no two creases cross, even just short of the limit" {
 test "a patch has a seam for each of the pattern's creases, between the facets beside it" {
   (scale, turn) = each((45.0, 30.0), (60.0, -45.0))
   twist = Twist.of(40.0, turn) else panic("it crosses")
-  layout = Layout { repeat: Repeat(each(Tiling.all)), twist, scale }
-  folds = pleats.choose(layout.repeat, twist.pleat_angle) else panic("it doesn't fold")
+  layout = Layout { block: Block(each(Tiling.all)), twist, scale }
+  folds = pleats.choose(layout.block, twist.pleat_angle) else panic("it doesn't fold")
   sheet = Shape.square.outline()
   (pattern, patch) = (layout.pattern(folds, sheet), layout.patch(sheet))
 

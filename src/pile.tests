@@ -1,6 +1,6 @@
 import vectors { vec2 }
 import ./pattern { Layout }
-import ./repeat { Repeat }
+import ./block { Block }
 import ./sheet { Shape }
 import ./twist { Shrink, Twist }
 
@@ -68,7 +68,7 @@ test "folds run together only where they share some of a line" {
 // One whole tile, with half of a pleat on each side and a quarter of a hub at each corner.
 fn one_square(shrink: Shrink) -> Pile {
   twist = Twist.of(shrink, 0.0) else panic("it crosses")
-  Pile(Layout { repeat: Repeat(:square), twist, scale: 180.0 }.patch(Shape.square.outline()))
+  Pile(Layout { block: Block(:square), twist, scale: 180.0 }.patch(Shape.square.outline()))
 }
 
 test "narrow flaps only meet at the corners, and wide ones all meet in the middle" {

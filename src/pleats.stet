@@ -1,8 +1,8 @@
-// Chooses mountains and valleys for one repeat, so that they repeat along with the tiling.
+// Chooses mountains and valleys for one block, so that they repeat along with the tiling.
 //
 // Each corner of a shrunken tile is a junction, and has two creases of its own: the tile's side,
 // and the end of the pleat along that side. Its other two belong to its neighbors.
-import ./repeat { Repeat, Spot, lowest_corner, ring }
+import ./block { Block, Spot, lowest_corner, ring }
 import ./search { Crease, Junction, Puzzle }
 import ./tiling { Sides }
 import ./vertex { Angle, Angles, Direction, alternate_equally, folds_flat, half_turn }
@@ -11,17 +11,17 @@ import ./vertex { Angle, Angles, Direction, alternate_equally, folds_flat, half_
 pub data Folds { side: Direction, end: Direction }
 
 // Whether these folds, repeated without end, pass the local tests at every corner.
-pub spec fn fold_flat(repeat: Repeat, pleat_angle: Angle, folds: [Folds]) -> Bool {
-  folds.size == repeat.corners.size
-    and every corner in 0..folds.size { corner_folds_flat(repeat, pleat_angle, folds, corner) }
+pub spec fn fold_flat(block: Block, pleat_angle: Angle, folds: [Folds]) -> Bool {
+  folds.size == block.corners.size
+    and every corner in 0..folds.size { corner_folds_flat(block, pleat_angle, folds, corner) }
 }
 
 // Counterclockwise, a corner has its tile's two sides, and then two sides of its hub.
-spec fn corner_folds_flat(repeat: Repeat, pleat_angle: Angle, folds: [Folds], index: Int) -> Bool {
-  corner = repeat.corners.get(index) else return false
+spec fn corner_folds_flat(block: Block, pleat_angle: Angle, folds: [Folds], index: Int) -> Bool {
+  corner = block.corners.get(index) else return false
   own = folds.get(index) else return false
   previous = folds.get(corner.previous) else return false
-  neighbor = folds.get(repeat.corner_around_vertex(index)) else return false
+  neighbor = folds.get(block.corner_around_vertex(index)) else return false
   folds_flat(angles_at(corner.tile.sides, pleat_angle), [
     own.side,
     previous.side,
@@ -31,33 +31,33 @@ spec fn corner_folds_flat(repeat: Repeat, pleat_angle: Angle, folds: [Folds], in
 }
 
 // Whether every pleat has a valley opposite each of its mountains.
-pub spec fn zigzag(repeat: Repeat, folds: [Folds]) -> Bool {
+pub spec fn zigzag(block: Block, folds: [Folds]) -> Bool {
   every corner, near in folds {
-    folds.get(repeat.twin_corner(corner)) is some(far)
+    folds.get(block.twin_corner(corner)) is some(far)
       and near.side != far.side
       and near.end != far.end
   }
 }
 
-// Returns the folds of each of the repeat's corners, or none if no choice passes the local tests.
-pub fn choose(repeat: Repeat, pleat_angle: Angle) -> List<Folds>? {
-  claim if result is some(folds) { fold_flat(repeat, pleat_angle, folds) }
+// Returns the folds of each of the block's corners, or none if no choice passes the local tests.
+pub fn choose(block: Block, pleat_angle: Angle) -> List<Folds>? {
+  claim if result is some(folds) { fold_flat(block, pleat_angle, folds) }
   claim every folds: List<Folds> {
-    if fold_flat(repeat, pleat_angle, folds) { result is not none }
+    if fold_flat(block, pleat_angle, folds) { result is not none }
   }
 
-  problem = puzzle(repeat, pleat_angle)
+  problem = puzzle(block, pleat_angle)
   prove every folds: List<Folds> {
-    if fold_flat(repeat, pleat_angle, folds) { problem.is_solved_by(as_answer(folds)) }
+    if fold_flat(block, pleat_angle, folds) { problem.is_solved_by(as_answer(folds)) }
   }
 
   // Only the local tests may refuse a design, so zigzags are used just where they're possible.
-  as_folds(try (with_zigzags(problem, repeat).solve() else problem.solve()))
+  as_folds(try (with_zigzags(problem, block).solve() else problem.solve()))
 }
 
 // The folds that a grid of unturned squares is left with, when it's pleated along its upright lines
 // and then along its level ones. The local tests allow others, but their layers can collide.
-pub fn plain(grid: Repeat, pleat_angle: Angle) -> List<Folds> {
+pub fn plain(grid: Block, pleat_angle: Angle) -> List<Folds> {
   claim fold_flat(grid, pleat_angle, result)
 
   // Of a square's eight creases, the first four are its right and top sides, and an end of each of
@@ -71,14 +71,14 @@ pub fn plain(grid: Repeat, pleat_angle: Angle) -> List<Folds> {
 }
 
 // The local tests, and the rule that every pleat folds back and forth.
-pub fn zigzag_puzzle(repeat: Repeat, pleat_angle: Angle) -> Puzzle {
-  claim result.creases.size == 2 * repeat.corners.size
+pub fn zigzag_puzzle(block: Block, pleat_angle: Angle) -> Puzzle {
+  claim result.creases.size == 2 * block.corners.size
   claim every folds: List<Folds> {
     result.is_solved_by(as_answer(folds))
-      == (fold_flat(repeat, pleat_angle, folds) and zigzag(repeat, folds))
+      == (fold_flat(block, pleat_angle, folds) and zigzag(block, folds))
   }
 
-  with_zigzags(puzzle(repeat, pleat_angle), repeat)
+  with_zigzags(puzzle(block, pleat_angle), block)
 }
 
 pub fn as_directions(folds: [Folds]) -> List<Direction> {
@@ -113,25 +113,25 @@ pub spec fn as_answer(folds: [Folds]) -> [Direction] {
     .map(i => if i % 2 == 0 { folds[i / 2].side } else { folds[i / 2].end })
 }
 
-spec fn is_junction_at(repeat: Repeat, pleat_angle: Angle, index: Int, junction: Junction) -> Bool {
-  corner = repeat.corners.get(index) else return false
+spec fn is_junction_at(block: Block, pleat_angle: Angle, index: Int, junction: Junction) -> Bool {
+  corner = block.corners.get(index) else return false
   junction.angles == angles_at(corner.tile.sides, pleat_angle)
     and junction.creases[0] == 2 * index
     and junction.creases[1] == 2 * corner.previous
-    and junction.creases[2] == 2 * repeat.corner_around_vertex(index) + 1
+    and junction.creases[2] == 2 * block.corner_around_vertex(index) + 1
     and junction.creases[3] == 2 * index + 1
 }
 
-pub fn puzzle(repeat: Repeat, pleat_angle: Angle) -> Puzzle {
-  claim result.creases.size == 2 * repeat.corners.size
+pub fn puzzle(block: Block, pleat_angle: Angle) -> Puzzle {
+  claim result.creases.size == 2 * block.corners.size
   claim every crease in result.creases { crease.opposite is none }
-  claim result.junctions.size == repeat.corners.size
-  claim every i, junction in result.junctions { is_junction_at(repeat, pleat_angle, i, junction) }
+  claim result.junctions.size == block.corners.size
+  claim every i, junction in result.junctions { is_junction_at(block, pleat_angle, i, junction) }
 
   var junctions = List<Junction>(), creases = List<Crease>()
-  for index, corner in repeat.corners {
+  for index, corner in block.corners {
     spot = Spot { corner: index }
-    neighbor = repeat.around_vertex(spot).corner
+    neighbor = block.around_vertex(spot).corner
     junctions.push(Junction {
       angles: angles_at(corner.tile.sides, pleat_angle),
       creases: [
@@ -142,13 +142,10 @@ pub fn puzzle(repeat: Repeat, pleat_angle: Angle) -> Puzzle {
       ],
     })
 
-    tile = lowest_corner(ring(spot, at => repeat.around_tile(at)))
-    hub = lowest_corner(ring(spot, at => repeat.around_vertex(at)))
+    tile = lowest_corner(ring(spot, at => block.around_tile(at)))
+    hub = lowest_corner(ring(spot, at => block.around_vertex(at)))
     creases.push(Crease { ends: [index, corner.next], polygon: side_crease(tile) })
-    creases.push(Crease {
-      ends: [index, repeat.across_side(spot).corner],
-      polygon: end_crease(hub),
-    })
+    creases.push(Crease { ends: [index, block.across_side(spot).corner], polygon: end_crease(hub) })
   }
 
   Puzzle { junctions, creases }
@@ -156,18 +153,18 @@ pub fn puzzle(repeat: Repeat, pleat_angle: Angle) -> Puzzle {
 
 // The same puzzle, with a valley opposite each of a pleat's mountains. A narrow pleat with both
 // sides folded the same way would roll one of its neighbors through the other.
-fn with_zigzags(problem: Puzzle, repeat: Repeat) -> Puzzle {
+fn with_zigzags(problem: Puzzle, block: Block) -> Puzzle {
   claim result.junctions == problem.junctions and result.creases.size == problem.creases.size
-  claim every corner in 0..repeat.corners.size {
+  claim every corner in 0..block.corners.size {
     result.creases[2 * corner].opposite is some(side)
-      and side == 2 * repeat.twin_corner(corner)
+      and side == 2 * block.twin_corner(corner)
       and result.creases[2 * corner + 1].opposite is some(end)
-      and end == 2 * repeat.twin_corner(corner) + 1
+      and end == 2 * block.twin_corner(corner) + 1
   }
 
   var creases = problem.creases
-  for corner in 0..repeat.corners.size {
-    twin = repeat.twin(Spot { corner }).corner
+  for corner in 0..block.corners.size {
+    twin = block.twin(Spot { corner }).corner
     creases[side_crease(corner)].opposite = side_crease(twin)
     creases[end_crease(corner)].opposite = end_crease(twin)
   }

@@ -15,24 +15,24 @@ fn telling_angles() -> List<Angle> {
 
 test "every tiling folds up to its widest pleat, ties included, and no further" {
   tiling = each(Tiling.all)
-  repeat = Repeat(tiling)
+  block = Block(tiling)
   for angle in telling_angles() {
     is_sharp_enough = min(angle, half_turn - angle) <= widest_pleat(tiling) * degree
-    expect (choose(repeat, angle) is not none) == is_sharp_enough
+    expect (choose(block, angle) is not none) == is_sharp_enough
   }
 }
 
 test "in every pleat, each mountain has a valley opposite it" {
-  repeat = Repeat(each(Tiling.all))
-  for folds in telling_angles().filter_map(angle => choose(repeat, angle)) {
+  block = Block(each(Tiling.all))
+  for folds in telling_angles().filter_map(angle => choose(block, angle)) {
     for corner, near in folds {
-      far = folds[repeat.twin(Spot { corner }).corner]
+      far = folds[block.twin(Spot { corner }).corner]
       expect near.side != far.side and near.end != far.end
     }
   }
 }
 
 test "square twists alternate like a chessboard, each with all its sides one way" {
-  folds = choose(Repeat(:square), each(45, 135) * degree) else panic("refused")
+  folds = choose(Block(:square), each(45, 135) * degree) else panic("refused")
   expect folds.map(fold => fold.side.name[..1].upper_ascii()).join("") == "MMMMVVVVVVVVMMMM"
 }

@@ -4,7 +4,7 @@ import ./design { Design, Refusal }
 import ./model
 import ./pattern { Layout, Pattern }
 import ./pleats
-import ./repeat { Repeat }
+import ./block { Block }
 import ./sheet { Shape }
 import ./tiling { Tiling }
 import ./twist { Shrink, Turn, Twist }
@@ -17,12 +17,12 @@ pub fn sample(
   turn: Turn = 30.0,
 ) -> Pattern {
   layout = Layout {
-    repeat: Repeat(tiling),
+    block: Block(tiling),
     twist: Twist.of(shrink, turn) else panic("it crosses"),
     scale,
   }
 
-  folds = pleats.choose(layout.repeat, layout.twist.pleat_angle) else panic("it doesn't fold")
+  folds = pleats.choose(layout.block, layout.twist.pleat_angle) else panic("it doesn't fold")
   layout.pattern(folds, shape.outline())
 }
 

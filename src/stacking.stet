@@ -7,10 +7,10 @@ import ./solver { Clause, Literal, is_true, meets_all }
 import ./vertex { Direction, all_directions, folds_flat }
 
 // The pile stacks just when the clauses can be met. `mountains` has a literal for each of the
-// repeat's creases, which is true if it's a mountain.
+// block's creases, which is true if it's a mountain.
 pub data Rules { variables: Size, clauses: List<Clause>, mountains: List<Literal> }
 
-// `creases` is how many the repeat has. Returns none if some layer would have to pass through a
+// `creases` is how many the block has. Returns none if some layer would have to pass through a
 // fold, whatever the directions. That settles most thick piles before their triples are looked at.
 pub fn Rules.of(pile: Pile, creases: Size) -> Rules? {
   var order = Order(pile, creases)
@@ -21,7 +21,7 @@ pub fn Rules.of(pile: Pile, creases: Size) -> Rules? {
   Rules { variables, clauses, mountains: order.ties[..creases] }
 }
 
-// Whether the pile stacks with these directions for the repeat's creases.
+// Whether the pile stacks with these directions for the block's creases.
 pub spec fn Rules.permit(self, directions: [Direction]) -> Bool {
   any values: List<Bool> { meets_all(values, @clauses) and @agree(values, directions) }
 }

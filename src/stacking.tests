@@ -1,7 +1,7 @@
 import random
 import ./pattern { Layout }
 import ./pleats { Folds }
-import ./repeat { Repeat }
+import ./block { Block }
 import ./sheet { Shape }
 import ./stack_model
 import ./tiling { Tiling }
@@ -11,7 +11,7 @@ import ./vertex { all_directions, folds_flat }
 fn laid_out(tiling: Tiling, shrink: Shrink, turn: Turn, repeats: F64) -> Layout {
   cell = tiling.cell()
   Layout {
-    repeat: Repeat(tiling),
+    block: Block(tiling),
     twist: Twist.of(shrink, turn) else panic("it crosses"),
     scale: 180.0 / repeats / max(cell.across.length(), cell.up.length()),
   }
@@ -28,7 +28,7 @@ fn stacks(layout: Layout, folds: [Folds]) -> Bool {
 }
 
 fn searched(layout: Layout) -> List<Folds> {
-  pleats.choose(layout.repeat, layout.twist.pleat_angle) else panic("it doesn't fold")
+  pleats.choose(layout.block, layout.twist.pleat_angle) else panic("it doesn't fold")
 }
 
 test "the local tests pass some directions that stack, and some that collide" {
@@ -48,15 +48,15 @@ test "the local tests pass some directions that stack, and some that collide" {
 
 test "plain pleats stack, and the search's directions for the same lines don't" {
   layout = laid_out(:square, each(20.0, 50.0, 70.0), 0.0, 3.0)
-  expect stacks(layout, pleats.plain(layout.repeat, layout.twist.pleat_angle))
+  expect stacks(layout, pleats.plain(layout.block, layout.twist.pleat_angle))
   expect not stacks(layout, searched(layout))
 }
 
 // Directions that pass the local tests, though their pleats needn't fold back and forth.
 fn scrambled(layout: Layout, edit rng: random.Rng) -> List<Folds> {
-  corners = layout.repeat.corners
+  corners = layout.block.corners
   var clauses = List<Clause>()
-  for junction in pleats.puzzle(layout.repeat, layout.twist.pleat_angle).junctions {
+  for junction in pleats.puzzle(layout.block, layout.twist.pleat_angle).junctions {
     for way in all_directions.filter(way => not folds_flat(junction.angles, way)) {
       clauses.push(List.filled_by(4, i => Literal {
         variable: junction.creases[i],

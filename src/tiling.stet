@@ -47,13 +47,14 @@ fn Tile.attach(self, sides: Sides, heading: Int) -> Tile {
   Tile { sides, center, facing: heading + 180 }
 }
 
-// Returns a cell whose first tile comes again at `repeat`, and again `turn` degrees around from it.
-fn repeating(take tiles: List<Tile>, repeat: Tile, turn: F64) -> Cell {
-  across = repeat.center - tiles[0].center
+// Returns a cell whose first tile comes again at `next`, and again `turn` degrees around from it.
+fn repeating(take tiles: List<Tile>, next: Tile, turn: F64) -> Cell {
+  across = next.center - tiles[0].center
   Cell { tiles, across, up: across.rotate(polar(1.0, turn)) }
 }
 
-// The largest tile comes first, and the origin is where the tiling has the most symmetry.
+// One repeat of the tiling. The largest tile comes first, and the origin is where the tiling has
+// the most symmetry.
 pub fn Tiling.cell(self) -> Cell {
   square = Tile { sides: 4 }
   hexagon = Tile { sides: 6 }

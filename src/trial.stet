@@ -30,14 +30,14 @@ pub fn choose(piece: Layout, usual: [Folds]) -> List<Folds>? {
   directions = pleats.as_directions(usual)
   if rules.allow(directions) { return usual }
 
-  allowed = pleats.zigzag_puzzle(piece.repeat, piece.twist.pleat_angle)
+  allowed = pleats.zigzag_puzzle(piece.block, piece.twist.pleat_angle)
   pleats.as_folds(try rules.solve(allowed, directions))
 }
 
 pub spec fn are_allowed(piece: Layout, folds: [Folds]) -> Bool {
-  fold_flat(piece.repeat, piece.twist.pleat_angle, folds) and zigzag(piece.repeat, folds)
+  fold_flat(piece.block, piece.twist.pleat_angle, folds) and zigzag(piece.block, folds)
 }
 
 pub fn rules_for(piece: Layout) -> Rules? {
-  Rules.of(Pile(piece.patch(Shape.square.outline())), 2 * piece.repeat.corners.size)
+  Rules.of(Pile(piece.patch(Shape.square.outline())), 2 * piece.block.corners.size)
 }

@@ -1,5 +1,5 @@
 import ./design { Design }
-import ./repeat { Repeat }
+import ./block { Block }
 import ./samples { any_design }
 import ./stack_model
 import ./tiling { Tiling }
@@ -12,12 +12,12 @@ fn verdict(asked: Design) -> Verdict {
   design = Design { ..asked, repeats: 4, shape: :square }
   cell = design.tiling.cell()
   piece = Layout {
-    repeat: Repeat(design.tiling),
+    block: Block(design.tiling),
     twist: Twist.of(design.shrink, design.turn) else panic("it crosses"),
     scale: 45.0 / max(cell.across.length(), cell.up.length()),
   }
 
-  usual = pleats.choose(piece.repeat, piece.twist.pleat_angle) else panic("it doesn't fold")
+  usual = pleats.choose(piece.block, piece.twist.pleat_angle) else panic("it doesn't fold")
   folds = choose(piece, usual) else {
     expect not stack_model.can_stack(design)
     return :refused

@@ -1,4 +1,5 @@
-// The part of a tiling that a design repeats, and how its tiles meet each other and their copies.
+// The block of a tiling that gets its own mountains and valleys, and is then copied across the
+// sheet. This says how its tiles meet each other and their copies.
 import ./plane { Point, Segment }
 import ./tiling { Cell, Tile, Tiling }
 
@@ -10,16 +11,16 @@ pub data Corner {
   previous: Int,
 }
 
-// A corner anywhere in the plane: its index, and which copy of the repeat it's in.
+// A corner anywhere in the plane: its index, and which copy of the block it's in.
 pub data Spot { corner: Int, column: Int = 0, row: Int = 0 }
 
-pub type Repeat { pub readonly cell: Cell, pub readonly corners: List<Corner>, twins: List<Spot> }
+pub type Block { pub readonly cell: Cell, pub readonly corners: List<Corner>, twins: List<Spot> }
 
-// A repeat is two cells by two, so that neighbors of the same shape can fold opposite ways.
-pub const cells_across = 2
+// A block is two repeats by two, so that neighbors of the same shape can fold opposite ways.
+const repeats_across = 2
 
-pub fn Repeat.new(chosen: Tiling) -> Repeat {
-  cell = chosen.cell().repeated(cells_across)
+pub fn Block.new(chosen: Tiling) -> Block {
+  cell = chosen.cell().repeated(repeats_across)
   var corners = List<Corner>()
   for tile in cell.tiles {
     first = corners.size
@@ -31,7 +32,7 @@ pub fn Repeat.new(chosen: Tiling) -> Repeat {
   }
 
   twins = corners.map(corner => find_twin(cell, corners, corner.side))
-  Repeat { cell, corners, twins }
+  Block { cell, corners, twins }
 }
 
 // Finds the side that runs the other way between the same two points.
@@ -52,36 +53,36 @@ fn find_twin(cell: Cell, corners: [Corner], side: Segment) -> Spot {
 
 fn is_near(a: Point, b: Point) -> Bool { (a - b).length_squared() < 1e-12 }
 
-pub fn Repeat.point(self, spot: Spot) -> Point {
+pub fn Block.point(self, spot: Spot) -> Point {
   @corners[spot.corner].side.from + @cell.shift(spot.column, spot.row)
 }
 
-pub fn Repeat.tile_center(self, spot: Spot) -> Point {
+pub fn Block.tile_center(self, spot: Spot) -> Point {
   @corners[spot.corner].tile.center + @cell.shift(spot.column, spot.row)
 }
 
 // The same tile's next corner, counterclockwise.
-pub fn Repeat.around_tile(self, spot: Spot) -> Spot {
+pub fn Block.around_tile(self, spot: Spot) -> Spot {
   Spot { ..spot, corner: @corners[spot.corner].next }
 }
 
 // The next tile's corner at the same vertex of the tiling, counterclockwise.
-pub fn Repeat.around_vertex(self, spot: Spot) -> Spot {
+pub fn Block.around_vertex(self, spot: Spot) -> Spot {
   claim result.corner == @corner_around_vertex(spot.corner)
 
   @twin(Spot { ..spot, corner: @corners[spot.corner].previous })
 }
 
 // The index of that corner, or -1 if there's none.
-pub spec fn Repeat.corner_around_vertex(self, corner: Int) -> Int {
+pub spec fn Block.corner_around_vertex(self, corner: Int) -> Int {
   @twins.get(@corners.get(corner)?.previous else -1)?.corner else -1
 }
 
 // Like `around_vertex`, but clockwise, which is the tile on the other side of this corner's side.
-pub fn Repeat.across_side(self, spot: Spot) -> Spot { @around_tile(@twin(spot)) }
+pub fn Block.across_side(self, spot: Spot) -> Spot { @around_tile(@twin(spot)) }
 
 // The corner of the neighboring tile whose side is this one's, run the other way.
-pub fn Repeat.twin(self, spot: Spot) -> Spot {
+pub fn Block.twin(self, spot: Spot) -> Spot {
   claim result.corner == @twin_corner(spot.corner)
 
   twin = @twins[spot.corner]
@@ -89,7 +90,7 @@ pub fn Repeat.twin(self, spot: Spot) -> Spot {
 }
 
 // The index of that corner, or -1 if there's none.
-pub spec fn Repeat.twin_corner(self, corner: Int) -> Int { @twins.get(corner)?.corner else -1 }
+pub spec fn Block.twin_corner(self, corner: Int) -> Int { @twins.get(corner)?.corner else -1 }
 
 // Lists the spots that `step` visits before it comes back to `start`.
 pub fn ring(start: Spot, step: fn(Spot) -> Spot) -> List<Spot> {

@@ -24,8 +24,8 @@ pub data Pattern {
 }
 
 // The part of a crease that's on the sheet, and the indexes of the facets on either side of it.
-// `crease` says which of the block's creases it's a copy of, as the search numbers them.
-pub data Seam { line: Segment, crease: Size, pleat: Size, polygon: Size }
+// `unknown` is the index of its direction, in the search's answer.
+pub data Seam { line: Segment, unknown: Size, pleat: Size, polygon: Size }
 
 // A pattern's facets and how they're joined, before its creases have any directions.
 pub data Patch { sheet: Polygon, facets: List<Polygon>, seams: List<Seam> }
@@ -123,9 +123,9 @@ pub fn Layout.patch(self, sheet: [Point]) -> Patch {
     line = on_sheet(@line(from, to), sheet) else continue
     seams.push(
       if is_side {
-        Seam { line, crease: pleats.side_crease(from.corner), pleat: right, polygon: left }
+        Seam { line, unknown: pleats.side_unknown(from.corner), pleat: right, polygon: left }
       } else {
-        Seam { line, crease: pleats.end_crease(from.corner), pleat: left, polygon: right }
+        Seam { line, unknown: pleats.end_unknown(from.corner), pleat: left, polygon: right }
       }
     )
   }

@@ -43,8 +43,8 @@ test "a patch has a seam for each of the pattern's creases, between the facets b
 
   expect patch.seams.size == pattern.creases.size
   for seam in patch.seams {
-    fold = folds[seam.crease / 2]
-    direction = if seam.crease % 2 == 0 { fold.side } else { fold.end }
+    fold = folds[seam.unknown / 2]
+    direction = if seam.unknown % 2 == 0 { fold.side } else { fold.end }
     expect pattern.creases.any(crease => crease.line == seam.line and crease.direction == direction)
     expect patch.facets[seam.pleat].size == 4 and seam.pleat != seam.polygon
     for facet in [seam.pleat, seam.polygon] {

@@ -48,7 +48,7 @@ test "a layer spans a fold that enters it, and not one that runs along its edge 
     (line(-1.0, 0.5, 0.5, 2.0), false),
   )
 
-  fold = Seam { line: crease, crease: 0, pleat: 1, polygon: 2 }
+  fold = Seam { line: crease, unknown: 0, pleat: 1, polygon: 2 }
   expect loose([box(0.0, 0.0, 1.0, 1.0)]).spans(0, fold) == spans
 }
 

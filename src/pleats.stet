@@ -3,7 +3,7 @@
 // Each corner of a shrunken tile is a junction, and has two creases of its own: the tile's side,
 // and the end of the pleat along that side. Its other two belong to its neighbors.
 import ./block { Block, Spot, lowest_corner, ring }
-import ./search { Crease, Junction, Puzzle }
+import ./search { Unknown, Junction, Puzzle }
 import ./tiling { Sides }
 import ./vertex { Angle, Angles, Direction, alternate_equally, folds_flat, half_turn }
 
@@ -62,8 +62,8 @@ pub fn plain(grid: Block, pleat_angle: Angle) -> List<Folds> {
 
   // Of a square's eight creases, the first four are its right and top sides, and an end of each of
   // those sides' pleats.
-  answer = List.filled_by(2 * grid.corners.size, crease => {
-    if crease % 8 < 4 { Direction.mountain } else { Direction.valley }
+  answer = List.filled_by(2 * grid.corners.size, unknown => {
+    if unknown % 8 < 4 { Direction.mountain } else { Direction.valley }
   })
 
   if not puzzle(grid, pleat_angle).accepts(answer) { panic("only a square grid has plain pleats") }
@@ -72,7 +72,7 @@ pub fn plain(grid: Block, pleat_angle: Angle) -> List<Folds> {
 
 // The local tests, and the rule that every pleat folds back and forth.
 pub fn zigzag_puzzle(block: Block, pleat_angle: Angle) -> Puzzle {
-  claim result.creases.size == 2 * block.corners.size
+  claim result.unknowns.size == 2 * block.corners.size
   claim every folds: List<Folds> {
     result.is_solved_by(as_answer(folds))
       == (fold_flat(block, pleat_angle, folds) and zigzag(block, folds))
@@ -89,8 +89,8 @@ pub fn as_directions(folds: [Folds]) -> List<Direction> {
 
 pub fn as_folds(answer: [Direction]) -> List<Folds> {
   List.filled_by(answer.size / 2, corner => Folds {
-    side: answer[side_crease(corner)],
-    end: answer[end_crease(corner)],
+    side: answer[side_unknown(corner)],
+    end: answer[end_unknown(corner)],
   })
 }
 
@@ -104,8 +104,8 @@ fn angles_at(sides: Sides, pleat_angle: Angle) -> Angles {
   [half_turn - outside, half_turn - pleat_angle, outside, pleat_angle]
 }
 
-pub fn side_crease(corner: Size) -> Size { 2 * corner }
-pub fn end_crease(corner: Size) -> Size { 2 * corner + 1 }
+pub fn side_unknown(corner: Size) -> Size { 2 * corner }
+pub fn end_unknown(corner: Size) -> Size { 2 * corner + 1 }
 
 // The same directions, numbered as the search has them.
 pub spec fn as_answer(folds: [Folds]) -> [Direction] {
@@ -116,58 +116,61 @@ pub spec fn as_answer(folds: [Folds]) -> [Direction] {
 spec fn is_junction_at(block: Block, pleat_angle: Angle, index: Int, junction: Junction) -> Bool {
   corner = block.corners.get(index) else return false
   junction.angles == angles_at(corner.tile.sides, pleat_angle)
-    and junction.creases[0] == 2 * index
-    and junction.creases[1] == 2 * corner.previous
-    and junction.creases[2] == 2 * block.corner_around_vertex(index) + 1
-    and junction.creases[3] == 2 * index + 1
+    and junction.unknowns[0] == 2 * index
+    and junction.unknowns[1] == 2 * corner.previous
+    and junction.unknowns[2] == 2 * block.corner_around_vertex(index) + 1
+    and junction.unknowns[3] == 2 * index + 1
 }
 
 pub fn puzzle(block: Block, pleat_angle: Angle) -> Puzzle {
-  claim result.creases.size == 2 * block.corners.size
-  claim every crease in result.creases { crease.opposite is none }
+  claim result.unknowns.size == 2 * block.corners.size
+  claim every unknown in result.unknowns { unknown.opposite is none }
   claim result.junctions.size == block.corners.size
   claim every i, junction in result.junctions { is_junction_at(block, pleat_angle, i, junction) }
 
-  var junctions = List<Junction>(), creases = List<Crease>()
+  var junctions = List<Junction>(), unknowns = List<Unknown>()
   for index, corner in block.corners {
     spot = Spot { corner: index }
     neighbor = block.around_vertex(spot).corner
     junctions.push(Junction {
       angles: angles_at(corner.tile.sides, pleat_angle),
-      creases: [
-        side_crease(index),
-        side_crease(corner.previous),
-        end_crease(neighbor),
-        end_crease(index),
+      unknowns: [
+        side_unknown(index),
+        side_unknown(corner.previous),
+        end_unknown(neighbor),
+        end_unknown(index),
       ],
     })
 
     tile = lowest_corner(ring(spot, at => block.around_tile(at)))
     hub = lowest_corner(ring(spot, at => block.around_vertex(at)))
-    creases.push(Crease { ends: [index, corner.next], polygon: side_crease(tile) })
-    creases.push(Crease { ends: [index, block.across_side(spot).corner], polygon: end_crease(hub) })
+    unknowns.push(Unknown { ends: [index, corner.next], polygon: side_unknown(tile) })
+    unknowns.push(Unknown {
+      ends: [index, block.across_side(spot).corner],
+      polygon: end_unknown(hub),
+    })
   }
 
-  Puzzle { junctions, creases }
+  Puzzle { junctions, unknowns }
 }
 
 // The same puzzle, with a valley opposite each of a pleat's mountains. A narrow pleat with both
 // sides folded the same way would roll one of its neighbors through the other.
 fn with_zigzags(problem: Puzzle, block: Block) -> Puzzle {
-  claim result.junctions == problem.junctions and result.creases.size == problem.creases.size
+  claim result.junctions == problem.junctions and result.unknowns.size == problem.unknowns.size
   claim every corner in 0..block.corners.size {
-    result.creases[2 * corner].opposite is some(side)
+    result.unknowns[2 * corner].opposite is some(side)
       and side == 2 * block.twin_corner(corner)
-      and result.creases[2 * corner + 1].opposite is some(end)
+      and result.unknowns[2 * corner + 1].opposite is some(end)
       and end == 2 * block.twin_corner(corner) + 1
   }
 
-  var creases = problem.creases
+  var unknowns = problem.unknowns
   for corner in 0..block.corners.size {
     twin = block.twin(Spot { corner }).corner
-    creases[side_crease(corner)].opposite = side_crease(twin)
-    creases[end_crease(corner)].opposite = end_crease(twin)
+    unknowns[side_unknown(corner)].opposite = side_unknown(twin)
+    unknowns[end_unknown(corner)].opposite = end_unknown(twin)
   }
 
-  Puzzle { ..problem, creases }
+  Puzzle { ..problem, unknowns }
 }

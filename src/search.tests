@@ -1,7 +1,7 @@
 import ./vertex { degree }
 
-// One regular polygon with a pleat on each side. Its sides are the first creases, and then come the
-// two that leave each corner.
+// One regular polygon with a pleat on each side. Its sides are the first unknowns, and then come
+// the two that leave each corner.
 fn lone_twist(sides: Size, pleat_degrees: Int) -> Puzzle {
   inside = 180 - 360 / sides
   angles: Angles = [
@@ -12,12 +12,12 @@ fn lone_twist(sides: Size, pleat_degrees: Int) -> Puzzle {
   ]
   junctions = List.filled_by(sides, i => Junction {
     angles,
-    creases: [i, (i - 1).floor_mod(sides), sides + 2 * i, sides + 2 * i + 1],
+    unknowns: [i, (i - 1).floor_mod(sides), sides + 2 * i, sides + 2 * i + 1],
   })
 
-  around = List.filled_by(sides, i => Crease { ends: [i, (i + 1) % sides], polygon: 0 })
-  outward = List.filled_by(2 * sides, i => Crease { ends: [i / 2, i / 2], polygon: 1 + i })
-  Puzzle { junctions, creases: around + outward }
+  around = List.filled_by(sides, i => Unknown { ends: [i, (i + 1) % sides], polygon: 0 })
+  outward = List.filled_by(2 * sides, i => Unknown { ends: [i / 2, i / 2], polygon: 1 + i })
+  Puzzle { junctions, unknowns: around + outward }
 }
 
 fn letters(answer: [Direction]) -> Text {
@@ -34,29 +34,29 @@ test "a triangle twist folds only if its pleats are no wider than its corners" {
   expect (lone_twist(3, degrees).solve() is not none) == (degrees <= 60)
 }
 
-test "a puzzle with no creases has an empty answer" {
-  expect Puzzle { junctions: [], creases: [] }.solve()?.size == 0
+test "a puzzle with no unknowns has an empty answer" {
+  expect Puzzle { junctions: [], unknowns: [] }.solve()?.size == 0
 }
 
-// Few angles and few creases, so that ties and shared creases are common.
+// Few angles and few unknowns, so that ties and shared unknowns are common.
 type Thirties = Int where 1 <= it <= 5
-type CreaseIndex = Int where 0 <= it < 8
-data Sketch { first: Thirties, second: Thirties, creases: [CreaseIndex; 4] }
+type UnknownIndex = Int where 0 <= it < 8
+data Sketch { first: Thirties, second: Thirties, unknowns: [UnknownIndex; 4] }
 
 fn Sketch.junction(self) -> Junction {
   step = 30 * degree
   Junction {
     angles: [@first * step, @second * step, (6 - @first) * step, (6 - @second) * step],
-    creases: [@creases[0], @creases[1], @creases[2], @creases[3]],
+    unknowns: [@unknowns[0], @unknowns[1], @unknowns[2], @unknowns[3]],
   }
 }
 
 test "the search agrees with trying every choice" (sketches: [Sketch; 3]) {
   junctions = sketches.map(sketch => sketch.junction())
-  creases = List.filled_by(8, crease => {
-    first = junctions.find_where(junction => junction.creases.has(crease)) else 0
-    last = junctions.find_last_where(junction => junction.creases.has(crease)) else 0
-    Crease { ends: [first, last], polygon: crease / 4 }
+  unknowns = List.filled_by(8, unknown => {
+    first = junctions.find_where(junction => junction.unknowns.has(unknown)) else 0
+    last = junctions.find_last_where(junction => junction.unknowns.has(unknown)) else 0
+    Unknown { ends: [first, last], polygon: unknown / 4 }
   })
 
   everything = all_directions.flat_map(low => all_directions.map(high => low[..] + high[..]))
@@ -64,7 +64,7 @@ test "the search agrees with trying every choice" (sketches: [Sketch; 3]) {
     junctions.all(junction => folds_flat(junction.angles, junction.directions(answer)))
   })
 
-  puzzle = Puzzle { junctions, creases }
+  puzzle = Puzzle { junctions, unknowns }
   match puzzle.solve() {
     some(answer) => expect answers.has(answer)
     none => expect answers.is_empty()

@@ -7,18 +7,18 @@ import ./solver { Clause, Literal, is_true, meets_all }
 import ./vertex { Direction, all_directions, folds_flat }
 
 // The pile stacks just when the clauses can be met. `mountains` has a literal for each of the
-// block's creases, which is true if it's a mountain.
+// puzzle's unknowns, which is true if it's a mountain.
 pub data Rules { variables: Size, clauses: List<Clause>, mountains: List<Literal> }
 
-// `creases` is how many the block has. Returns none if some layer would have to pass through a
+// `unknowns` is how many the puzzle has. Returns none if some layer would have to pass through a
 // fold, whatever the directions. That settles most thick piles before their triples are looked at.
-pub fn Rules.of(pile: Pile, creases: Size) -> Rules? {
-  var order = Order(pile, creases)
+pub fn Rules.of(pile: Pile, unknowns: Size) -> Rules? {
+  var order = Order(pile, unknowns)
   if not order.tie_to_folds(pile) { return none }
 
   variables = order.renumber()
   clauses = order.no_interlocks(pile) + order.no_cycles(pile)
-  Rules { variables, clauses, mountains: order.ties[..creases] }
+  Rules { variables, clauses, mountains: order.ties[..unknowns] }
 }
 
 // Whether the pile stacks with these directions for the block's creases.
@@ -37,12 +37,12 @@ pub fn Rules.allow(self, directions: [Direction]) -> Bool {
   claim result == @permit(directions)
 
   given: List<Clause> =
-    List.filled_by(directions.size, crease => [@folds(crease, directions[crease])])
+    List.filled_by(directions.size, unknown => [@folds(unknown, directions[unknown])])
   solver.solve(given + @clauses, List.filled(@variables, true)) is not none
 }
 
 // Returns directions that solve the puzzle and stack the pile, or none if there are none. Each
-// crease is tried first with the direction that it has in `preferred`.
+// unknown is tried first with the direction that it has in `preferred`.
 pub fn Rules.solve(self, puzzle: Puzzle, preferred: [Direction]) -> List<Direction>? {
   claim if result is some(answer) { puzzle.is_solved_by(answer) and @permit(answer) }
   claim every answer: List<Direction> {
@@ -50,8 +50,8 @@ pub fn Rules.solve(self, puzzle: Puzzle, preferred: [Direction]) -> List<Directi
   }
 
   var guesses = List.filled(@variables, true)
-  for crease, direction in reverse preferred {
-    guess = @folds(crease, direction)
+  for unknown, direction in reverse preferred {
+    guess = @folds(unknown, direction)
     guesses[guess.variable] = guess.value
   }
 
@@ -74,13 +74,13 @@ fn Rules.clauses_of(self, puzzle: Puzzle) -> List<Clause> {
   for junction in puzzle.junctions {
     for way in all_directions {
       if not folds_flat(junction.angles, way) {
-        clauses.push(List.filled_by(4, i => @folds(junction.creases[i], way[i].opposite())))
+        clauses.push(List.filled_by(4, i => @folds(junction.unknowns[i], way[i].opposite())))
       }
     }
   }
 
-  for index, crease in puzzle.creases {
-    other = crease.opposite else continue
+  for index, unknown in puzzle.unknowns {
+    other = unknown.opposite else continue
     for direction in Direction.all {
       clauses.push([@folds(index, direction), @folds(other, direction)])
     }
@@ -89,12 +89,12 @@ fn Rules.clauses_of(self, puzzle: Puzzle) -> List<Clause> {
   clauses
 }
 
-// Says that the crease has that direction.
-fn Rules.folds(self, crease: Size, direction: Direction) -> Literal {
-  if direction == :mountain { @mountains[crease] } else { @mountains[crease].negated() }
+// Says that the unknown has that direction.
+fn Rules.folds(self, unknown: Size, direction: Direction) -> Literal {
+  if direction == :mountain { @mountains[unknown] } else { @mountains[unknown].negated() }
 }
 
-// There's a question for each crease, and then one for each two layers that overlap. Most rules
+// There's a question for each unknown, and then one for each two layers that overlap. Most rules
 // only say that two questions have the same answer, so those are tied together and share a
 // variable. That turns many thousands of questions into a few hundred variables.
 type Order {
@@ -105,9 +105,9 @@ type Order {
   ties: List<Literal>,
 }
 
-fn Order.new(pile: Pile, creases: Size) -> Order {
+fn Order.new(pile: Pile, unknowns: Size) -> Order {
   layers = pile.overlaps.size
-  var pairs: List<u32?> = List.filled(layers * layers, none), questions = creases
+  var pairs: List<u32?> = List.filled(layers * layers, none), questions = unknowns
   for a, others in pile.overlaps {
     for b in others.iter_from(a + 1) {
       pairs[a * layers + b] = u32(questions)
@@ -163,7 +163,7 @@ fn Order.tie_to_folds(edit self, pile: Pile) -> Bool {
   for fold in pile.folds {
     // Tiles and hubs lie face up, so a mountain folds the pleat under one.
     if @above(fold.polygon, fold.pleat) is some(folds_under)
-        and not @tie(folds_under, Literal { variable: fold.crease, value: true }) {
+        and not @tie(folds_under, Literal { variable: fold.unknown, value: true }) {
       return false
     }
 

@@ -59,7 +59,7 @@ fn scrambled(layout: Layout, edit rng: random.Rng) -> List<Folds> {
   for junction in pleats.puzzle(layout.block, layout.twist.pleat_angle).junctions {
     for way in all_directions.filter(way => not folds_flat(junction.angles, way)) {
       clauses.push(List.filled_by(4, i => Literal {
-        variable: junction.creases[i],
+        variable: junction.unknowns[i],
         value: way[i] == :valley,
       }))
     }

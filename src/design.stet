@@ -1,7 +1,7 @@
 // Turns the folder's choices into a crease pattern, or says why they can't be folded.
 import ./inspection
 import ./pattern { Layout, Pattern }
-import ./pleats { Folds }
+import ./pleats { CornerDirections }
 import ./block { Block }
 import ./sheet { Shape, Width }
 import ./tiling { Tiling }
@@ -43,8 +43,8 @@ pub fn Design.pattern(self) -> Pattern {
 
   // Nobody is told that no directions work when some do.
   claim if fails Refusal.no_directions and Twist.of(@shrink, @turn) is some(twist) {
-    every folds: List<Folds> {
-      not pleats.fold_flat(Block(@tiling), twist.pleat_angle, folds)
+    every directions: List<CornerDirections> {
+      not pleats.fold_flat(Block(@tiling), twist.pleat_angle, directions)
     }
   }
 
@@ -53,8 +53,8 @@ pub fn Design.pattern(self) -> Pattern {
   claim if fails Refusal.layers_collide and Twist.of(@shrink, @turn) is some(twist) {
     piece = Layout { block: Block(@tiling), twist, scale: Design { ..self, repeats: 4 }.scale() }
     if trial.rules_for(piece) is some(rules) {
-      every folds: List<Folds> {
-        not (trial.are_allowed(piece, folds) and rules.permit(pleats.as_answer(folds)))
+      every directions: List<CornerDirections> {
+        not (trial.are_allowed(piece, directions) and rules.permit(pleats.as_answer(directions)))
       }
     }
   }
@@ -66,20 +66,20 @@ pub fn Design.pattern(self) -> Pattern {
   }
 
   // The directions that are laid out pass the local tests at every corner.
-  claim before Layout.pattern(layout, folds, _) {
-    pleats.fold_flat(layout.block, layout.twist.pleat_angle, folds)
+  claim before Layout.pattern(layout, directions, _) {
+    pleats.fold_flat(layout.block, layout.twist.pleat_angle, directions)
   }
 
   // The directions that are laid out stack the trial piece.
-  claim before Layout.pattern(layout, folds, _) {
+  claim before Layout.pattern(layout, directions, _) {
     trial.rules_for(Layout { ..layout, scale: Design { ..self, repeats: 4 }.scale() })
         is some(rules)
-      and rules.permit(pleats.as_answer(folds))
+      and rules.permit(pleats.as_answer(directions))
   }
 
   // They're the ones that the trial chose, so its claims apply to them.
-  claim before Layout.pattern(_, folds, _) {
-    any trial.choose(_, _) returned choice { choice is some(chosen) and chosen == folds }
+  claim before Layout.pattern(_, directions, _) {
+    any trial.choose(_, _) returned choice { choice is some(chosen) and chosen == directions }
   }
 
   // What's laid out is the tiling and the twist that were asked for, on the sheet that was.
@@ -95,16 +95,16 @@ pub fn Design.pattern(self) -> Pattern {
     at_180 = Design { ..self, width: 180 }
     laid_out = Layout { block: Block(@tiling), twist, scale: at_180.scale() }
     if succeeds {
-      at_180.folds(laid_out) returns chosen
+      at_180.directions(laid_out) returns chosen
         and laid_out.has_crease_on(@shape.outline())
         and identical(result, laid_out.pattern(chosen, @shape.outline()))
     } else {
-      at_180.folds(laid_out) fails _ or not laid_out.has_crease_on(@shape.outline())
+      at_180.directions(laid_out) fails _ or not laid_out.has_crease_on(@shape.outline())
     }
   }
 
-  (layout, folds) = @plan()
-  pattern = layout.pattern(folds, @shape.outline())
+  (layout, directions) = @plan()
+  pattern = layout.pattern(directions, @shape.outline())
   if not inspection.passes(pattern) { panic("a vertex of the drawn pattern doesn't fold flat") }
   pattern
 }
@@ -125,11 +125,11 @@ pub proof fn width_only_refuses_narrow_pleats(design: Design, width: Width) {
 }
 
 // Everything that can refuse a design is here, and none of it takes longer for more repeats.
-pub fn Design.plan(self) -> (Layout, List<Folds>) {
+pub fn Design.plan(self) -> (Layout, List<CornerDirections>) {
   layout = @layout()
-  folds = @folds(layout)
+  directions = @directions(layout)
   if not layout.has_crease_on(@shape.outline()) { fail Refusal.no_creases }
-  (layout, folds)
+  (layout, directions)
 }
 
 pub fn Design.layout(self) -> Layout {
@@ -141,7 +141,7 @@ pub fn Design.layout(self) -> Layout {
 }
 
 // These are the same whatever the repeats, the sheet and its width.
-fn Design.folds(self, layout: Layout) -> List<Folds> {
+fn Design.directions(self, layout: Layout) -> List<CornerDirections> {
   usual = if @tiling == :square and @turn == 0.0 {
     pleats.plain(layout.block, layout.twist.pleat_angle)
   } else {

@@ -230,15 +230,15 @@ test "every other design starts from the directions that the search finds" {
     (Tiling.truncated_square, 10.0, 0.0),
     (Tiling.truncated_trihexagonal, 10.0, 0.0),
   )
-  (layout, folds) = Design { ..usual, tiling, shrink, turn, repeats: 4 }.plan()
+  (layout, directions) = Design { ..usual, tiling, shrink, turn, repeats: 4 }.plan()
   found = pleats.choose(layout.block, layout.twist.pleat_angle) else panic("it doesn't fold")
-  expect folds == trial.choose(layout, found)
+  expect directions == trial.choose(layout, found)
 }
 
 test "plain pleats are kept, at any shrink" {
-  (layout, folds) =
+  (layout, directions) =
     Design { ..usual, tiling: :square, shrink: F64(5 * each(1..20)), turn: 0.0 }.plan()
-  expect folds == pleats.plain(layout.block, layout.twist.pleat_angle)
+  expect directions == pleats.plain(layout.block, layout.twist.pleat_angle)
 }
 
 // Here folds are neither quite along the same line nor clear of each other.
@@ -257,8 +257,8 @@ test "the directions are the same whatever the repeats and the sheet" (seed: u64
   design = accepted_design(seed)
   other = Design { ..design, repeats: design.repeats + Int(seed % 9), shape: each(Shape.all) }
   if model.is_blank(other) { return }
-  (_, folds) = other.plan() catch :narrow_pleats { return }
-  expect folds == Design { ..design, repeats: 1, shape: :square }.plan().1
+  (_, directions) = other.plan() catch :narrow_pleats { return }
+  expect directions == Design { ..design, repeats: 1, shape: :square }.plan().1
 }
 
 test "a small sheet stacks with the directions that are printed" (seed: u64) {

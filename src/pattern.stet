@@ -1,7 +1,7 @@
 // The crease pattern: as much of the endless tessellation as fits on the usual sheet, in
 // millimeters.
 import ./plane { Bounds, Point, Polygon, Segment }
-import ./pleats { Folds }
+import ./pleats { CornerDirections }
 import ./block { Block, Spot, lowest_corner, ring }
 import ./twist { Twist }
 import ./vertex { Direction, degree }
@@ -36,8 +36,10 @@ pub data Layout { block: Block, twist: Twist, scale: F64 }
 // A point that's closer than this to the sheet's edge is on the edge, but for rounding.
 pub const edge_tolerance = 1e-9
 
-pub fn Layout.pattern(self, folds: [Folds], sheet: [Point]) -> Pattern {
-  claim if folds.size == @block.corners.size and @has_crease_on(sheet) { result.creases.size > 0 }
+pub fn Layout.pattern(self, directions: [CornerDirections], sheet: [Point]) -> Pattern {
+  claim if directions.size == @block.corners.size and @has_crease_on(sheet) {
+    result.creases.size > 0
+  }
 
   // Every crease starts at one of a pleat's two angles, and ends at the other.
   var pattern = Pattern {
@@ -51,7 +53,7 @@ pub fn Layout.pattern(self, folds: [Folds], sheet: [Point]) -> Pattern {
   }
 
   // Until a crease is added, the spot that's known to have one is still ahead.
-  spec known = if folds.size == @block.corners.size { @creased_spot(sheet) } else { none }
+  spec known = if directions.size == @block.corners.size { @creased_spot(sheet) } else { none }
   (columns, rows) = @reach(sheet)
   for row in -rows..=rows {
     invariant if pattern.creases.is_empty() and known is some(at) { row <= at.row }
@@ -61,14 +63,14 @@ pub fn Layout.pattern(self, folds: [Folds], sheet: [Point]) -> Pattern {
         (row, column) <= (at.row, at.column)
       }
 
-      for corner, fold in folds {
+      for corner, own in directions {
         invariant if pattern.creases.is_empty() and known is some(at) {
           (row, column, corner) <= (at.row, at.column, at.corner)
         }
 
         spot = Spot { corner, column, row }
-        pattern.add_crease(@line(spot, @block.around_tile(spot)), fold.side)
-        pattern.add_crease(@line(spot, @block.across_side(spot)), fold.end)
+        pattern.add_crease(@line(spot, @block.around_tile(spot)), own.side)
+        pattern.add_crease(@line(spot, @block.across_side(spot)), own.end)
         for facet in @facets_of(spot) { pattern.add_facet(facet.map(at => @vertex(at))) }
       }
     }

@@ -37,14 +37,14 @@ test "a patch has a seam for each of the pattern's creases, between the facets b
   (scale, turn) = each((45.0, 30.0), (60.0, -45.0))
   twist = Twist.of(40.0, turn) else panic("it crosses")
   layout = Layout { block: Block(each(Tiling.all)), twist, scale }
-  folds = pleats.choose(layout.block, twist.pleat_angle) else panic("it doesn't fold")
+  directions = pleats.choose(layout.block, twist.pleat_angle) else panic("it doesn't fold")
   sheet = Shape.square.outline()
-  (pattern, patch) = (layout.pattern(folds, sheet), layout.patch(sheet))
+  (pattern, patch) = (layout.pattern(directions, sheet), layout.patch(sheet))
 
   expect patch.seams.size == pattern.creases.size
   for seam in patch.seams {
-    fold = folds[seam.unknown / 2]
-    direction = if seam.unknown % 2 == 0 { fold.side } else { fold.end }
+    own = directions[seam.unknown / 2]
+    direction = if seam.unknown % 2 == 0 { own.side } else { own.end }
     expect pattern.creases.any(crease => crease.line == seam.line and crease.direction == direction)
     expect patch.facets[seam.pleat].size == 4 and seam.pleat != seam.polygon
     for facet in [seam.pleat, seam.polygon] {

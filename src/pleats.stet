@@ -8,20 +8,26 @@ import ./tiling { Sides }
 import ./vertex { Angle, Angles, Direction, alternate_equally, folds_flat, half_turn }
 
 // The directions of one corner's own creases.
-pub data Folds { side: Direction, end: Direction }
+pub data CornerDirections { side: Direction, end: Direction }
 
-// Whether these folds, repeated without end, pass the local tests at every corner.
-pub spec fn fold_flat(block: Block, pleat_angle: Angle, folds: [Folds]) -> Bool {
-  folds.size == block.corners.size
-    and every corner in 0..folds.size { corner_folds_flat(block, pleat_angle, folds, corner) }
+// Whether these directions, repeated without end, pass the local tests at every corner.
+pub spec fn fold_flat(block: Block, pleat_angle: Angle, directions: [CornerDirections]) -> Bool {
+  directions.size == block.corners.size and every corner in 0..directions.size {
+    corner_folds_flat(block, pleat_angle, directions, corner)
+  }
 }
 
 // Counterclockwise, a corner has its tile's two sides, and then two sides of its hub.
-spec fn corner_folds_flat(block: Block, pleat_angle: Angle, folds: [Folds], index: Int) -> Bool {
+spec fn corner_folds_flat(
+  block: Block,
+  pleat_angle: Angle,
+  directions: [CornerDirections],
+  index: Int,
+) -> Bool {
   corner = block.corners.get(index) else return false
-  own = folds.get(index) else return false
-  previous = folds.get(corner.previous) else return false
-  neighbor = folds.get(block.corner_around_vertex(index)) else return false
+  own = directions.get(index) else return false
+  previous = directions.get(corner.previous) else return false
+  neighbor = directions.get(block.corner_around_vertex(index)) else return false
   folds_flat(angles_at(corner.tile.sides, pleat_angle), [
     own.side,
     previous.side,
@@ -31,33 +37,34 @@ spec fn corner_folds_flat(block: Block, pleat_angle: Angle, folds: [Folds], inde
 }
 
 // Whether every pleat has a valley opposite each of its mountains.
-pub spec fn zigzag(block: Block, folds: [Folds]) -> Bool {
-  every corner, near in folds {
-    folds.get(block.twin_corner(corner)) is some(far)
+pub spec fn zigzag(block: Block, directions: [CornerDirections]) -> Bool {
+  every corner, near in directions {
+    directions.get(block.twin_corner(corner)) is some(far)
       and near.side != far.side
       and near.end != far.end
   }
 }
 
-// Returns the folds of each of the block's corners, or none if no choice passes the local tests.
-pub fn choose(block: Block, pleat_angle: Angle) -> List<Folds>? {
-  claim if result is some(folds) { fold_flat(block, pleat_angle, folds) }
-  claim every folds: List<Folds> {
-    if fold_flat(block, pleat_angle, folds) { result is not none }
+// Returns the directions of each of the block's corners, or none if no choice passes the local
+// tests.
+pub fn choose(block: Block, pleat_angle: Angle) -> List<CornerDirections>? {
+  claim if result is some(directions) { fold_flat(block, pleat_angle, directions) }
+  claim every directions: List<CornerDirections> {
+    if fold_flat(block, pleat_angle, directions) { result is not none }
   }
 
   problem = puzzle(block, pleat_angle)
-  prove every folds: List<Folds> {
-    if fold_flat(block, pleat_angle, folds) { problem.is_solved_by(as_answer(folds)) }
+  prove every directions: List<CornerDirections> {
+    if fold_flat(block, pleat_angle, directions) { problem.is_solved_by(as_answer(directions)) }
   }
 
   // Only the local tests may refuse a design, so zigzags are used just where they're possible.
-  as_folds(try (with_zigzags(problem, block).solve() else problem.solve()))
+  by_corner(try (with_zigzags(problem, block).solve() else problem.solve()))
 }
 
-// The folds that a grid of unturned squares is left with, when it's pleated along its upright lines
-// and then along its level ones. The local tests allow others, but their layers can collide.
-pub fn plain(grid: Block, pleat_angle: Angle) -> List<Folds> {
+// The directions that a grid of unturned squares is left with, when it's pleated along its upright
+// lines and then along its level ones. The local tests allow others, but their layers can collide.
+pub fn plain(grid: Block, pleat_angle: Angle) -> List<CornerDirections> {
   claim fold_flat(grid, pleat_angle, result)
 
   // Of a square's eight creases, the first four are its right and top sides, and an end of each of
@@ -67,28 +74,32 @@ pub fn plain(grid: Block, pleat_angle: Angle) -> List<Folds> {
   })
 
   if not puzzle(grid, pleat_angle).accepts(answer) { panic("only a square grid has plain pleats") }
-  as_folds(answer)
+  by_corner(answer)
 }
 
 // The local tests, and the rule that every pleat folds back and forth.
 pub fn zigzag_puzzle(block: Block, pleat_angle: Angle) -> Puzzle {
   claim result.unknowns.size == 2 * block.corners.size
-  claim every folds: List<Folds> {
-    result.is_solved_by(as_answer(folds))
-      == (fold_flat(block, pleat_angle, folds) and zigzag(block, folds))
+  claim every directions: List<CornerDirections> {
+    result.is_solved_by(as_answer(directions))
+      == (fold_flat(block, pleat_angle, directions) and zigzag(block, directions))
   }
 
   with_zigzags(puzzle(block, pleat_angle), block)
 }
 
-pub fn as_directions(folds: [Folds]) -> List<Direction> {
-  claim result == as_answer(folds)
+pub fn flatten(directions: [CornerDirections]) -> List<Direction> {
+  claim result == as_answer(directions)
 
-  List.filled_by(2 * folds.size, i => if i % 2 == 0 { folds[i / 2].side } else { folds[i / 2].end })
+  List.filled_by(2 * directions.size, i => if i % 2 == 0 {
+    directions[i / 2].side
+  } else {
+    directions[i / 2].end
+  })
 }
 
-pub fn as_folds(answer: [Direction]) -> List<Folds> {
-  List.filled_by(answer.size / 2, corner => Folds {
+pub fn by_corner(answer: [Direction]) -> List<CornerDirections> {
+  List.filled_by(answer.size / 2, corner => CornerDirections {
     side: answer[side_unknown(corner)],
     end: answer[end_unknown(corner)],
   })
@@ -108,9 +119,9 @@ pub fn side_unknown(corner: Size) -> Size { 2 * corner }
 pub fn end_unknown(corner: Size) -> Size { 2 * corner + 1 }
 
 // The same directions, numbered as the search has them.
-pub spec fn as_answer(folds: [Folds]) -> [Direction] {
-  range_list(0, 2 * folds.size)
-    .map(i => if i % 2 == 0 { folds[i / 2].side } else { folds[i / 2].end })
+pub spec fn as_answer(directions: [CornerDirections]) -> [Direction] {
+  range_list(0, 2 * directions.size)
+    .map(i => if i % 2 == 0 { directions[i / 2].side } else { directions[i / 2].end })
 }
 
 spec fn is_junction_at(block: Block, pleat_angle: Angle, index: Int, junction: Junction) -> Bool {

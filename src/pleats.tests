@@ -24,15 +24,15 @@ test "every tiling folds up to its widest pleat, ties included, and no further" 
 
 test "in every pleat, each mountain has a valley opposite it" {
   block = Block(each(Tiling.all))
-  for folds in telling_angles().filter_map(angle => choose(block, angle)) {
-    for corner, near in folds {
-      far = folds[block.twin(Spot { corner }).corner]
+  for directions in telling_angles().filter_map(angle => choose(block, angle)) {
+    for corner, near in directions {
+      far = directions[block.twin(Spot { corner }).corner]
       expect near.side != far.side and near.end != far.end
     }
   }
 }
 
 test "square twists alternate like a chessboard, each with all its sides one way" {
-  folds = choose(Block(:square), each(45, 135) * degree) else panic("refused")
-  expect folds.map(fold => fold.side.name[..1].upper_ascii()).join("") == "MMMMVVVVVVVVMMMM"
+  directions = choose(Block(:square), each(45, 135) * degree) else panic("refused")
+  expect directions.map(own => own.side.name[..1].upper_ascii()).join("") == "MMMMVVVVVVVVMMMM"
 }

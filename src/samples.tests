@@ -22,8 +22,8 @@ pub fn sample(
     scale,
   }
 
-  folds = pleats.choose(layout.block, layout.twist.pleat_angle) else panic("it doesn't fold")
-  layout.pattern(folds, shape.outline())
+  directions = pleats.choose(layout.block, layout.twist.pleat_angle) else panic("it doesn't fold")
+  layout.pattern(directions, shape.outline())
 }
 
 // One square twist in the middle of the sheet, 36 mm on a side, with pleats of 45 degrees.

@@ -21,23 +21,22 @@ pub fn Rules.of(pile: Pile, unknowns: Size) -> Rules? {
   Rules { variables, clauses, mountains: order.ties[..unknowns] }
 }
 
-// Whether the pile stacks with these directions for the block's creases.
-pub spec fn Rules.permit(self, directions: [Direction]) -> Bool {
-  any values: List<Bool> { meets_all(values, @clauses) and @agree(values, directions) }
+// Whether the pile stacks with the directions in that answer.
+pub spec fn Rules.permit(self, answer: [Direction]) -> Bool {
+  any values: List<Bool> { meets_all(values, @clauses) and @agree(values, answer) }
 }
 
-spec fn Rules.agree(self, values: [Bool], directions: [Direction]) -> Bool {
-  directions.size == @mountains.size and every i, mountain in @mountains {
-    is_true(mountain, values) == (directions[i] == :mountain)
-  }
+spec fn Rules.agree(self, values: [Bool], answer: [Direction]) -> Bool {
+  answer.size == @mountains.size
+    and every i, mountain in @mountains { is_true(mountain, values) == (answer[i] == :mountain) }
 }
 
-pub fn Rules.allow(self, directions: [Direction]) -> Bool {
-  require directions.size == @mountains.size
-  claim result == @permit(directions)
+pub fn Rules.allow(self, answer: [Direction]) -> Bool {
+  require answer.size == @mountains.size
+  claim result == @permit(answer)
 
   given: List<Clause> =
-    List.filled_by(directions.size, unknown => [@folds(unknown, directions[unknown])])
+    List.filled_by(answer.size, unknown => [@literal_for(unknown, answer[unknown])])
   solver.solve(given + @clauses, List.filled(@variables, true)) is not none
 }
 
@@ -51,7 +50,7 @@ pub fn Rules.solve(self, puzzle: Puzzle, preferred: [Direction]) -> List<Directi
 
   var guesses = List.filled(@variables, true)
   for unknown, direction in reverse preferred {
-    guess = @folds(unknown, direction)
+    guess = @literal_for(unknown, direction)
     guesses[guess.variable] = guess.value
   }
 
@@ -74,7 +73,7 @@ fn Rules.clauses_of(self, puzzle: Puzzle) -> List<Clause> {
   for junction in puzzle.junctions {
     for way in all_directions {
       if not folds_flat(junction.angles, way) {
-        clauses.push(List.filled_by(4, i => @folds(junction.unknowns[i], way[i].opposite())))
+        clauses.push(List.filled_by(4, i => @literal_for(junction.unknowns[i], way[i].opposite())))
       }
     }
   }
@@ -82,7 +81,7 @@ fn Rules.clauses_of(self, puzzle: Puzzle) -> List<Clause> {
   for index, unknown in puzzle.unknowns {
     other = unknown.opposite else continue
     for direction in Direction.all {
-      clauses.push([@folds(index, direction), @folds(other, direction)])
+      clauses.push([@literal_for(index, direction), @literal_for(other, direction)])
     }
   }
 
@@ -90,7 +89,7 @@ fn Rules.clauses_of(self, puzzle: Puzzle) -> List<Clause> {
 }
 
 // Says that the unknown has that direction.
-fn Rules.folds(self, unknown: Size, direction: Direction) -> Literal {
+fn Rules.literal_for(self, unknown: Size, direction: Direction) -> Literal {
   if direction == :mountain { @mountains[unknown] } else { @mountains[unknown].negated() }
 }
 

@@ -1,6 +1,6 @@
 import random
 import ./pattern { Layout }
-import ./pleats { Folds }
+import ./pleats { CornerDirections }
 import ./block { Block }
 import ./sheet { Shape }
 import ./stack_model
@@ -18,16 +18,16 @@ fn laid_out(tiling: Tiling, shrink: Shrink, turn: Turn, repeats: F64) -> Layout 
 }
 
 // Whether the square sheet stacks. The model has to agree.
-fn stacks(layout: Layout, folds: [Folds]) -> Bool {
+fn stacks(layout: Layout, directions: [CornerDirections]) -> Bool {
   sheet = Shape.square.outline()
-  directions = folds.flat_map(fold => [fold.side, fold.end][..])
-  rules = Rules.of(Pile(layout.patch(sheet)), directions.size)
-  answer = rules?.allow(directions) == true
-  expect answer == stack_model.stacks(layout.pattern(folds, sheet))
-  answer
+  answer = directions.flat_map(own => [own.side, own.end][..])
+  rules = Rules.of(Pile(layout.patch(sheet)), answer.size)
+  does_stack = rules?.allow(answer) == true
+  expect does_stack == stack_model.stacks(layout.pattern(directions, sheet))
+  does_stack
 }
 
-fn searched(layout: Layout) -> List<Folds> {
+fn searched(layout: Layout) -> List<CornerDirections> {
   pleats.choose(layout.block, layout.twist.pleat_angle) else panic("it doesn't fold")
 }
 
@@ -53,7 +53,7 @@ test "plain pleats stack, and the search's directions for the same lines don't" 
 }
 
 // Directions that pass the local tests, though their pleats needn't fold back and forth.
-fn scrambled(layout: Layout, edit rng: random.Rng) -> List<Folds> {
+fn scrambled(layout: Layout, edit rng: random.Rng) -> List<CornerDirections> {
   corners = layout.block.corners
   var clauses = List<Clause>()
   for junction in pleats.puzzle(layout.block, layout.twist.pleat_angle).junctions {
@@ -67,7 +67,7 @@ fn scrambled(layout: Layout, edit rng: random.Rng) -> List<Folds> {
 
   values = solver.solve(clauses, List.filled_by(2 * corners.size, _ => rng.below(2) == 0))
     else panic("it doesn't fold")
-  pleats.as_folds(values.map(value => if value { Direction.mountain } else { Direction.valley }))
+  pleats.by_corner(values.map(value => if value { Direction.mountain } else { Direction.valley }))
 }
 
 // Small pieces, so that many of them stack. Those with no twist have folds along the same line.

@@ -18,14 +18,14 @@ fn verdict(asked: Design) -> Verdict {
   }
 
   usual = pleats.choose(piece.block, piece.twist.pleat_angle) else panic("it doesn't fold")
-  folds = choose(piece, usual) else {
+  directions = choose(piece, usual) else {
     expect not stack_model.can_stack(design)
     return :refused
   }
 
-  pattern = piece.pattern(folds, Shape.square.outline())
+  pattern = piece.pattern(directions, Shape.square.outline())
   expect stack_model.stacks(pattern) and stack_model.is_allowed(pattern, design)
-  if folds == usual { return :kept }
+  if directions == usual { return :kept }
 
   expect not stack_model.stacks(stack_model.piece(design, 4))
   :changed

@@ -1,8 +1,9 @@
 // Turns the folder's choices into a crease pattern, or says why they can't be folded.
+import ./block { Block }
+import ./corners { CornerDirections, as_answer }
 import ./inspection
 import ./pattern { Layout, Pattern }
-import ./pleats { CornerDirections }
-import ./block { Block }
+import ./pleats
 import ./sheet { Shape, Width }
 import ./tiling { Tiling }
 import ./trial
@@ -54,7 +55,7 @@ pub fn Design.pattern(self) -> Pattern {
     piece = Layout { block: Block(@tiling), twist, scale: Design { ..self, repeats: 4 }.scale() }
     if trial.rules_for(piece) is some(rules) {
       every directions: List<CornerDirections> {
-        not (trial.are_allowed(piece, directions) and rules.permit(pleats.as_answer(directions)))
+        not (trial.are_allowed(piece, directions) and rules.permit(as_answer(directions)))
       }
     }
   }
@@ -74,7 +75,7 @@ pub fn Design.pattern(self) -> Pattern {
   claim before Layout.pattern(layout, directions, _) {
     trial.rules_for(Layout { ..layout, scale: Design { ..self, repeats: 4 }.scale() })
         is some(rules)
-      and rules.permit(pleats.as_answer(directions))
+      and rules.permit(as_answer(directions))
   }
 
   // They're the ones that the trial chose, so its claims apply to them.

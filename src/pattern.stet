@@ -1,8 +1,8 @@
 // The crease pattern: as much of the endless tessellation as fits on the usual sheet, in
 // millimeters.
-import ./plane { Bounds, Point, Polygon, Segment }
-import ./pleats { CornerDirections }
 import ./block { Block, Spot, lowest_corner, ring }
+import ./corners { CornerDirections, end_unknown, side_unknown }
+import ./plane { Bounds, Point, Polygon, Segment }
 import ./twist { Twist }
 import ./vertex { Direction, degree }
 
@@ -125,9 +125,9 @@ pub fn Layout.patch(self, sheet: [Point]) -> Patch {
     line = on_sheet(@line(from, to), sheet) else continue
     seams.push(
       if is_side {
-        Seam { line, unknown: pleats.side_unknown(from.corner), pleat: right, polygon: left }
+        Seam { line, unknown: side_unknown(from.corner), pleat: right, polygon: left }
       } else {
-        Seam { line, unknown: pleats.end_unknown(from.corner), pleat: left, polygon: right }
+        Seam { line, unknown: end_unknown(from.corner), pleat: left, polygon: right }
       }
     )
   }

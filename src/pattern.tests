@@ -1,3 +1,4 @@
+import ./pleats
 import ./samples { sample, single_twist }
 import ./sheet { Shape }
 import ./tiling { Tiling }

@@ -1,6 +1,6 @@
 import vectors { vec2 }
-import ./pattern { Layout }
 import ./block { Block }
+import ./pattern { Layout }
 import ./sheet { Shape }
 import ./twist { Shrink, Twist }
 

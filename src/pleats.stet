@@ -1,14 +1,12 @@
 // Chooses mountains and valleys for one block, so that they repeat along with the tiling.
 //
-// Each corner of a shrunken tile is a junction, and has two creases of its own: the tile's side,
-// and the end of the pleat along that side. Its other two belong to its neighbors.
+// Each corner of a shrunken tile is a junction, where its own two creases meet two of its
+// neighbors'.
 import ./block { Block, Spot, lowest_corner, ring }
+import ./corners { CornerDirections, as_answer, by_corner, end_unknown, flatten, side_unknown }
 import ./search { Unknown, Junction, Puzzle }
 import ./tiling { Sides }
 import ./vertex { Angle, Angles, Direction, alternate_equally, folds_flat, half_turn }
-
-// The directions of one corner's own creases.
-pub data CornerDirections { side: Direction, end: Direction }
 
 // Whether these directions, repeated without end, pass the local tests at every corner.
 pub spec fn fold_flat(block: Block, pleat_angle: Angle, directions: [CornerDirections]) -> Bool {
@@ -67,14 +65,17 @@ pub fn choose(block: Block, pleat_angle: Angle) -> List<CornerDirections>? {
 pub fn plain(grid: Block, pleat_angle: Angle) -> List<CornerDirections> {
   claim fold_flat(grid, pleat_angle, result)
 
-  // Of a square's eight creases, the first four are its right and top sides, and an end of each of
-  // those sides' pleats.
-  answer = List.filled_by(2 * grid.corners.size, unknown => {
-    if unknown % 8 < 4 { Direction.mountain } else { Direction.valley }
+  // A square's first two corners have its right and top sides, and an end of each of their pleats.
+  directions = List.filled_by(grid.corners.size, corner => {
+    way = if corner % 4 < 2 { Direction.mountain } else { Direction.valley }
+    CornerDirections { side: way, end: way }
   })
 
-  if not puzzle(grid, pleat_angle).accepts(answer) { panic("only a square grid has plain pleats") }
-  by_corner(answer)
+  if not puzzle(grid, pleat_angle).accepts(flatten(directions)) {
+    panic("only a square grid has plain pleats")
+  }
+
+  directions
 }
 
 // The local tests, and the rule that every pleat folds back and forth.
@@ -88,23 +89,6 @@ pub fn zigzag_puzzle(block: Block, pleat_angle: Angle) -> Puzzle {
   with_zigzags(puzzle(block, pleat_angle), block)
 }
 
-pub fn flatten(directions: [CornerDirections]) -> List<Direction> {
-  claim result == as_answer(directions)
-
-  List.filled_by(2 * directions.size, i => if i % 2 == 0 {
-    directions[i / 2].side
-  } else {
-    directions[i / 2].end
-  })
-}
-
-pub fn by_corner(answer: [Direction]) -> List<CornerDirections> {
-  List.filled_by(answer.size / 2, corner => CornerDirections {
-    side: answer[side_unknown(corner)],
-    end: answer[end_unknown(corner)],
-  })
-}
-
 // The angles at a corner: the tile, a pleat, the hub and another pleat. A hub is the polygon that
 // opens where the tiles used to meet.
 fn angles_at(sides: Sides, pleat_angle: Angle) -> Angles {
@@ -113,15 +97,6 @@ fn angles_at(sides: Sides, pleat_angle: Angle) -> Angles {
 
   outside = 2 * half_turn / sides
   [half_turn - outside, half_turn - pleat_angle, outside, pleat_angle]
-}
-
-pub fn side_unknown(corner: Size) -> Size { 2 * corner }
-pub fn end_unknown(corner: Size) -> Size { 2 * corner + 1 }
-
-// The same directions, numbered as the search has them.
-pub spec fn as_answer(directions: [CornerDirections]) -> [Direction] {
-  range_list(0, 2 * directions.size)
-    .map(i => if i % 2 == 0 { directions[i / 2].side } else { directions[i / 2].end })
 }
 
 spec fn is_junction_at(block: Block, pleat_angle: Angle, index: Int, junction: Junction) -> Bool {

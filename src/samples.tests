@@ -1,10 +1,10 @@
 // Patterns and designs for other tests to look at.
 import random
+import ./block { Block }
 import ./design { Design, Refusal }
 import ./model
 import ./pattern { Layout, Pattern }
 import ./pleats
-import ./block { Block }
 import ./sheet { Shape }
 import ./tiling { Tiling }
 import ./twist { Shrink, Turn, Twist }

@@ -1,7 +1,8 @@
 import random
-import ./pattern { Layout }
-import ./pleats { CornerDirections }
 import ./block { Block }
+import ./corners { CornerDirections, by_corner }
+import ./pattern { Layout }
+import ./pleats
 import ./sheet { Shape }
 import ./stack_model
 import ./tiling { Tiling }
@@ -67,7 +68,7 @@ fn scrambled(layout: Layout, edit rng: random.Rng) -> List<CornerDirections> {
 
   values = solver.solve(clauses, List.filled_by(2 * corners.size, _ => rng.below(2) == 0))
     else panic("it doesn't fold")
-  pleats.by_corner(values.map(value => if value { Direction.mountain } else { Direction.valley }))
+  by_corner(values.map(value => if value { Direction.mountain } else { Direction.valley }))
 }
 
 // Small pieces, so that many of them stack. Those with no twist have folds along the same line.

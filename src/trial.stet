@@ -1,7 +1,8 @@
 // Tries a design's directions on one piece of paper, and looks for others if its layers collide.
+import ./corners { CornerDirections, as_answer, by_corner, flatten, unknown_count }
 import ./pattern { Layout }
 import ./pile { Pile }
-import ./pleats { CornerDirections, as_answer, fold_flat, zigzag }
+import ./pleats { fold_flat, zigzag }
 import ./sheet { Shape }
 import ./stacking { Rules }
 
@@ -30,11 +31,11 @@ pub fn choose(piece: Layout, usual: [CornerDirections]) -> List<CornerDirections
   }
 
   rules = try rules_for(piece)
-  answer = pleats.flatten(usual)
+  answer = flatten(usual)
   if rules.allow(answer) { return usual }
 
   allowed = pleats.zigzag_puzzle(piece.block, piece.twist.pleat_angle)
-  pleats.by_corner(try rules.solve(allowed, answer))
+  by_corner(try rules.solve(allowed, answer))
 }
 
 pub spec fn are_allowed(piece: Layout, directions: [CornerDirections]) -> Bool {
@@ -42,5 +43,5 @@ pub spec fn are_allowed(piece: Layout, directions: [CornerDirections]) -> Bool {
 }
 
 pub fn rules_for(piece: Layout) -> Rules? {
-  Rules.of(Pile(piece.patch(Shape.square.outline())), 2 * piece.block.corners.size)
+  Rules.of(Pile(piece.patch(Shape.square.outline())), unknown_count(piece.block.corners.size))
 }

@@ -1,5 +1,5 @@
-import ./design { Design }
 import ./block { Block }
+import ./design { Design }
 import ./samples { any_design }
 import ./stack_model
 import ./tiling { Tiling }

@@ -31,77 +31,30 @@ pub const least_pleat_width = 0.5
 // A pleat of exactly that width can measure a little less, but not by this much.
 const pleat_rounding = 1e-12
 
+// What the claims mean by a design's layout and its trial piece. The code works out its own.
+spec fn laid_out(design: Design, twist: Twist) -> Layout {
+  Layout { block: Block(design.tiling), twist, scale: design.scale() }
+}
+
+spec fn trial_piece(design: Design, layout: Layout) -> Layout {
+  Layout { ..layout, scale: Design { ..design, repeats: 4 }.scale() }
+}
+
 // The pattern is on the usual sheet. The design's width only decides whether it's too fine to fold.
 pub fn Design.pattern(self) -> Pattern {
+  // It's the plan on the sheet that was asked for, or is refused as the plan is. So the plan's
+  // claims apply to it.
+  claim if succeeds {
+    @plan() returns (layout, directions)
+      and identical(result, layout.pattern(directions, @shape.outline()))
+  }
+
+  claim if fails refusal { @plan() fails planned and planned == refusal }
+
+  // There's always something to fold, and each vertex folds flat.
+  claim if succeeds { result.creases.size > 0 }
   claim if succeeds {
     inspection.passes(result) and inspection.differ_by_two_everywhere(result)
-  }
-
-  // There's always something to fold.
-  claim if succeeds { result.creases.size > 0 }
-
-  claim (fails Refusal.creases_cross) == (Twist.of(@shrink, @turn) is none)
-
-  // Nobody is told that no directions work when some do.
-  claim if fails Refusal.no_directions and Twist.of(@shrink, @turn) is some(twist) {
-    every directions: List<CornerDirections> {
-      not pleats.fold_flat(Block(@tiling), twist.pleat_angle, directions)
-    }
-  }
-
-  // Nobody is told that the layers would collide when some allowed directions stack the trial
-  // piece.
-  claim if fails Refusal.layers_collide and Twist.of(@shrink, @turn) is some(twist) {
-    piece = Layout { block: Block(@tiling), twist, scale: Design { ..self, repeats: 4 }.scale() }
-    if trial.rules_for(piece) is some(rules) {
-      every directions: List<CornerDirections> {
-        not (trial.are_allowed(piece, directions) and rules.permit(as_answer(directions)))
-      }
-    }
-  }
-
-  // Pleats are too narrow just when one would print under 0.5 mm across, by more than rounding.
-  claim if Twist.of(@shrink, @turn) is some(twist) {
-    laid_out = Layout { block: Block(@tiling), twist, scale: @scale() }.narrowest_pleat()
-    (fails Refusal.narrow_pleats) == (laid_out * (F64(@width) / 180.0) < 0.5 - 1e-12)
-  }
-
-  // The directions that are laid out pass the local tests at every corner.
-  claim before Layout.pattern(layout, directions, _) {
-    pleats.fold_flat(layout.block, layout.twist.pleat_angle, directions)
-  }
-
-  // The directions that are laid out stack the trial piece.
-  claim before Layout.pattern(layout, directions, _) {
-    trial.rules_for(Layout { ..layout, scale: Design { ..self, repeats: 4 }.scale() })
-        is some(rules)
-      and rules.permit(as_answer(directions))
-  }
-
-  // They're the ones that the trial chose, so its claims apply to them.
-  claim before Layout.pattern(_, directions, _) {
-    any trial.choose(_, _) returned choice { choice is some(chosen) and chosen == directions }
-  }
-
-  // What's laid out is the tiling and the twist that were asked for, on the sheet that was.
-  claim before Layout.pattern(layout, _, outline) {
-    identical(layout.block, Block(@tiling))
-      and Twist.of(@shrink, @turn) is some(twist)
-      and identical(layout.twist, twist)
-      and identical(outline, @shape.outline()[..])
-  }
-
-  // The width has no say in the layout, in its directions, or in whether it has any or is blank.
-  claim if Twist.of(@shrink, @turn) is some(twist) and not (fails Refusal.narrow_pleats) {
-    at_180 = Design { ..self, width: 180 }
-    laid_out = Layout { block: Block(@tiling), twist, scale: at_180.scale() }
-    if succeeds {
-      at_180.directions(laid_out) returns chosen
-        and laid_out.has_crease_on(@shape.outline())
-        and identical(result, laid_out.pattern(chosen, @shape.outline()))
-    } else {
-      at_180.directions(laid_out) fails _ or not laid_out.has_crease_on(@shape.outline())
-    }
   }
 
   (layout, directions) = @plan()
@@ -125,8 +78,49 @@ pub proof fn width_only_refuses_narrow_pleats(design: Design, width: Width) {
   }
 }
 
-// Everything that can refuse a design is here, and none of it takes longer for more repeats.
+// Everything that can refuse a design is here, and none of it takes longer for more repeats. The
+// claims follow the refusals, in the order that they're tested.
 pub fn Design.plan(self) -> (Layout, List<CornerDirections>) {
+  claim (fails Refusal.creases_cross) == (Twist.of(@shrink, @turn) is none)
+
+  // Pleats are too narrow just when one would print under 0.5 mm across, by more than rounding.
+  claim if Twist.of(@shrink, @turn) is some(twist) {
+    printed = laid_out(self, twist).narrowest_pleat() * (F64(@width) / 180.0)
+    (fails Refusal.narrow_pleats) == (printed < 0.5 - 1e-12)
+  }
+
+  // Nobody is told that no directions work when some do.
+  claim if fails Refusal.no_directions and Twist.of(@shrink, @turn) is some(twist) {
+    every directions: List<CornerDirections> {
+      not pleats.fold_flat(Block(@tiling), twist.pleat_angle, directions)
+    }
+  }
+
+  // Nobody is told that the layers would collide when some allowed directions stack the trial
+  // piece.
+  claim if fails Refusal.layers_collide and Twist.of(@shrink, @turn) is some(twist) {
+    piece = trial_piece(self, laid_out(self, twist))
+    if trial.rules_for(piece) is some(rules) {
+      every directions: List<CornerDirections> {
+        not (trial.are_allowed(piece, directions) and rules.permit(as_answer(directions)))
+      }
+    }
+  }
+
+  // The plan is the layout that was asked for and its directions, unless it has none or is blank.
+  // The width has no say in any of that.
+  claim if Twist.of(@shrink, @turn) is some(twist) and not (fails Refusal.narrow_pleats) {
+    at_180 = Design { ..self, width: 180 }
+    wanted = laid_out(at_180, twist)
+    if succeeds {
+      at_180.directions(wanted) returns chosen
+        and wanted.has_crease_on(@shape.outline())
+        and identical(result, (wanted, chosen))
+    } else {
+      at_180.directions(wanted) fails _ or not wanted.has_crease_on(@shape.outline())
+    }
+  }
+
   layout = @layout()
   directions = @directions(layout)
   if not layout.has_crease_on(@shape.outline()) { fail Refusal.no_creases }
@@ -143,6 +137,21 @@ pub fn Design.layout(self) -> Layout {
 
 // These are the same whatever the repeats, the sheet and its width.
 fn Design.directions(self, layout: Layout) -> List<CornerDirections> {
+  // They pass the local tests at every corner.
+  claim if succeeds {
+    pleats.fold_flat(layout.block, layout.twist.pleat_angle, result)
+  }
+
+  // They stack the trial piece.
+  claim if succeeds {
+    trial.rules_for(trial_piece(self, layout)) is some(rules) and rules.permit(as_answer(result))
+  }
+
+  // They're the ones that the trial chose, so its claims apply to them.
+  claim if succeeds {
+    any trial.choose(_, _) returned choice { choice is some(chosen) and chosen == result }
+  }
+
   usual = if @tiling == :square and @turn == 0.0 {
     pleats.plain(layout.block, layout.twist.pleat_angle)
   } else {

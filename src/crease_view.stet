@@ -2,7 +2,7 @@
 import markup
 import ./pattern { Pattern }
 import ./pen { Pen, full_width }
-import ./plane
+import ./printout { Printout }
 import ./sheet { Width }
 import ./svg { Page }
 import ./vertex { Direction }
@@ -17,15 +17,14 @@ const dashes_per_path = 800_000.0
 const print_style: Html = "<style>@page \{ margin: 0 }</style>"
 
 pub fn draw(title: Str, pattern: Pattern, sheet_width: Width = sheet.usual_width) -> Text {
-  zoom = sheet.enlargement(sheet_width)
-  pen = Pen.for_pattern(pattern, zoom)
+  printout = Printout(pattern, sheet_width)
 
   // The dashed lines go on top, so that both kinds show where they overlap.
   ink: Html = """
-    {creases(pattern, zoom, pen, :mountain)}
-    {creases(pattern, zoom, pen, :valley)}
+    {creases(printout, :mountain)}
+    {creases(printout, :valley)}
     """
-  picture: Html = "{print_style}\n{with_outline(ink, pattern, zoom, pen)}"
+  picture: Html = "{print_style}\n{with_outline(ink, printout)}"
   legend: Html = """
     {lines(:mountain, Pen(full_width), "M0 -1h10")}<text x="12">mountain</text>
     {lines(:valley, Pen(full_width), "M34 -1h10")}<text x="46">valley</text>
@@ -41,11 +40,9 @@ pub fn draw(title: Str, pattern: Pattern, sheet_width: Width = sheet.usual_width
 }
 
 // The outline straddles the sheet's edge. If it would hide a valley, only its outer half is shown.
-fn with_outline(ink: Html, pattern: Pattern, zoom: F64, pen: Pen) -> Html {
-  corners = svg.points(pattern.sheet.map(corner => corner * zoom), places)
-  share_inside = 1.0 - full_width / 2.0 / (plane.depth(pattern.sheet, plane.origin) * zoom)
-  inside = pattern.sheet.map(corner => corner * share_inside)
-  if pen.looks_dashed_within(inside, pattern, zoom) {
+fn with_outline(ink: Html, printout: Printout) -> Html {
+  corners = svg.points(printout.pattern.sheet.map(corner => corner * printout.zoom), places)
+  if printout.has_room_for_border(full_width / 2.0) {
     """
       {ink}
       <polygon class="sheet" fill="none" stroke="#222" stroke-width="{full_width}" points="{corners}"/>
@@ -59,14 +56,13 @@ fn with_outline(ink: Html, pattern: Pattern, zoom: F64, pen: Pen) -> Html {
 }
 
 fn creases(
-  pattern: Pattern,
-  zoom: F64,
-  pen: Pen,
+  printout: Printout,
   direction: Direction,
   most_dashes: F64 = dashes_per_path,
 ) -> List<Html> {
+  (pen, zoom) = (printout.pen, printout.zoom)
   var paths = List<Html>(), path = "", dashes = 0.0
-  for crease in pattern.creases {
+  for crease in printout.pattern.creases {
     if crease.direction != direction { continue }
     if dashes >= most_dashes {
       paths.push(lines(direction, pen, path))
@@ -76,7 +72,7 @@ fn creases(
 
     (from, to) = (crease.line.from * zoom, crease.line.to * zoom)
     path.add("\nM{svg.point(from, places)}L{svg.point(to, places)}")
-    if direction == :valley { dashes += (to - from).length() / (pen.dash + pen.gap()) }
+    if direction == :valley { dashes += (to - from).length() / pen.period() }
   }
 
   paths.push(lines(direction, pen, path))

@@ -275,8 +275,9 @@ test "valleys of 0.5 mm, the shortest there are, still look dashed" {
 
 test "valleys with too many dashes for one path are all drawn, in several" {
   pattern = sample(:square, :square)
-  whole: Html = "{creases(pattern, 1.0, Pen(0.35), :valley)}"
-  split: Html = "{creases(pattern, 1.0, Pen(0.35), :valley, most_dashes: 100.0)}"
+  printout = Printout(pattern, 180)
+  whole: Html = "{creases(printout, :valley)}"
+  split: Html = "{creases(printout, :valley, most_dashes: 100.0)}"
   paths = elements(split.text())
   expect pictures.creases(paths) == pictures.creases(elements(whole.text()))
 

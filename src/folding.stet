@@ -33,7 +33,7 @@ fn mirror(step: Point, axis: Point) -> Point {
 // Folds the sheet, and turns the result to hang as straight as the flat sheet did.
 pub fn fold(pattern: Pattern) -> List<Piece> {
   motions = reflections(pattern.facets)
-  upright = straightening(pattern.middle_factor)
+  upright = straightening(pattern.layout.middle_factor())
   List.filled_by(motions.size, facet => {
     flat = plane.clip(pattern.facets[facet], pattern.sheet)
     Piece { flat, folded: flat.map(corner => motions[facet].apply(corner).rotate(upright)) }

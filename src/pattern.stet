@@ -6,22 +6,13 @@ import ./plane { Bounds, Point, Polygon, Segment }
 import ./twist { Twist }
 import ./vertex { Direction, degree }
 
-// A crease that just ends on the sheet's edge isn't cut.
+// `line` is the part that's on the sheet, and `is_cut` says whether there was more. The line alone
+// can't tell, since a crease that just ends on the sheet's edge isn't cut.
 pub data Crease { line: Segment, direction: Direction, is_cut: Bool = false }
 
 // The creases stop at the sheet's edge. The facets are whole, so those at the edge overhang it.
 // Wherever creases or facets share a vertex, they have exactly the same coordinates for it.
-pub data Pattern {
-  sheet: Polygon,
-  creases: List<Crease>,
-  facets: List<Polygon>,
-  narrowest_pleat: F64,
-  // No crease meets another at a narrower angle than these, in degrees, where it starts and ends.
-  sharpest_start: F64,
-  sharpest_end: F64,
-  // How the facet at the origin is scaled and turned, as a complex factor.
-  middle_factor: Point,
-}
+pub data Pattern { layout: Layout, sheet: Polygon, creases: List<Crease>, facets: List<Polygon> }
 
 // The part of a crease that's on the sheet, and the indexes of the facets on either side of it.
 // `unknown` is the index of its direction, in the search's answer.
@@ -41,16 +32,7 @@ pub fn Layout.pattern(self, directions: [CornerDirections], sheet: [Point]) -> P
     result.creases.size > 0
   }
 
-  // Every crease starts at one of a pleat's two angles, and ends at the other.
-  var pattern = Pattern {
-    sheet,
-    creases: [],
-    facets: [],
-    narrowest_pleat: @narrowest_pleat(),
-    sharpest_start: min(@pleat_degrees(), @sharpest_corner()),
-    sharpest_end: min(180.0 - @pleat_degrees(), @sharpest_corner()),
-    middle_factor: @middle_factor(),
-  }
+  var pattern = Pattern { layout: self, sheet, creases: [], facets: [] }
 
   // Until a crease is added, the spot that's known to have one is still ahead.
   spec known = if directions.size == @block.corners.size { @creased_spot(sheet) } else { none }
@@ -170,22 +152,11 @@ pub fn Layout.narrowest_pleat(self) -> F64 {
   shortest * @pleat_degrees().to_radians().sin()
 }
 
-fn Layout.pleat_degrees(self) -> F64 { F64(@twist.pleat_angle) / F64(degree) }
+pub fn Layout.pleat_degrees(self) -> F64 { F64(@twist.pleat_angle) / F64(degree) }
 
-// The narrowest angle of any tile or hub, in degrees.
-fn Layout.sharpest_corner(self) -> F64 {
-  var sharpest = 180.0
-  for tile in @block.cell.tiles {
-    of_hub = 360.0 / F64(tile.sides)
-    sharpest = min(sharpest, min(of_hub, 180.0 - of_hub))
-  }
-
-  sharpest
-}
-
-// The origin is in a tile or a hub. A hub has the shape of the centers of the tiles around it, and
-// takes up what they lose.
-fn Layout.middle_factor(self) -> Point {
+// How the facet at the origin is scaled and turned, as a complex factor. It's a tile or a hub. A
+// hub has the shape of the centers of the tiles around it, and takes up what they lose.
+pub fn Layout.middle_factor(self) -> Point {
   is_tile = @block.cell.tiles.any(tile => tile.center == plane.origin)
   if is_tile { @twist.side } else { plane.polar(1.0, 0.0) - @twist.side }
 }

@@ -39,20 +39,23 @@ pub fn draw(title: Str, pattern: Pattern, sheet_width: Width = sheet.usual_width
   }.text()
 }
 
-// The outline straddles the sheet's edge. If it would hide a valley, only its outer half is shown.
+// The outline is centered on the sheet's edge, and goes over the creases. If it would hide a
+// valley, it goes under them, and only its outer half is shown.
 fn with_outline(ink: Html, printout: Printout) -> Html {
-  corners = svg.points(printout.pattern.sheet.map(corner => corner * printout.zoom), places)
   if printout.has_room_for_border(full_width / 2.0) {
-    """
-      {ink}
-      <polygon class="sheet" fill="none" stroke="#222" stroke-width="{full_width}" points="{corners}"/>
-      """
+    "{ink}\n{outline(printout, fill: "none")}"
   } else {
-    """
-      <polygon class="sheet" fill="#fff" paint-order="stroke" stroke="#222" stroke-width="{full_width}" points="{corners}"/>
-      {ink}
-      """
+    // SVG can't stroke just one side of an edge. So the stroke is painted first, and then the white
+    // fill, which reaches exactly to the edge, covers its inner half.
+    "{outline(printout, fill: "#fff", painted_first: "stroke")}\n{ink}"
   }
+}
+
+fn outline(printout: Printout, fill: Str, painted_first: Str? = none) -> Html {
+  corners = svg.points(printout.pattern.sheet.map(corner => corner * printout.zoom), places)
+  """
+    <polygon class="sheet" fill="{fill}" paint-order="{painted_first}" stroke="#222" stroke-width="{full_width}" points="{corners}"/>
+    """
 }
 
 fn creases(

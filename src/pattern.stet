@@ -32,20 +32,13 @@ pub fn Layout.pattern(self, directions: [CornerDirections], sheet: [Point]) -> P
     result.creases.size > 0
   }
 
-  var pattern = Pattern { layout: self, sheet, creases: [], facets: [] }
-
-  // Until a crease is added, the spot that's known to have one is still ahead.
   spec known = if directions.size == @block.corners.size { @creased_spot(sheet) } else { none }
+  var pattern = Pattern { layout: self, sheet, creases: [], facets: [] }
   (columns, rows) = @reach(sheet)
   for row in -rows..=rows {
-    invariant if pattern.creases.is_empty() and known is some(at) { row <= at.row }
-
     for column in -columns..=columns {
-      invariant if pattern.creases.is_empty() and known is some(at) {
-        (row, column) <= (at.row, at.column)
-      }
-
       for corner, own in directions {
+        // Until a crease is added, the spot that's known to have one is still ahead.
         invariant if pattern.creases.is_empty() and known is some(at) {
           (row, column, corner) <= (at.row, at.column, at.corner)
         }

@@ -5,7 +5,7 @@ import ./model
 import ./pattern { Crease }
 import ./pictures { elements }
 import ./plane { Segment }
-import ./samples { accepted_design, any_design, refusal_of }
+import ./samples { accepted_design, any_design, first_directions, refusal_of }
 import ./stack_model
 
 const usual = Design { tiling: :hexagon, shrink: 40.0, turn: 30.0, repeats: 2, shape: :square }
@@ -231,8 +231,7 @@ test "every other design starts from the directions that the search finds" {
     (Tiling.truncated_trihexagonal, 10.0, 0.0),
   )
   (layout, directions) = Design { ..usual, tiling, shrink, turn, repeats: 4 }.plan()
-  found = pleats.choose(layout.block, layout.twist.pleat_angle) else panic("it doesn't fold")
-  expect directions == trial.choose(layout, found)
+  expect directions == trial.choose(layout, first_directions(layout))
 }
 
 test "plain pleats are kept, at any shrink" {

@@ -1,5 +1,5 @@
 import ./design { Design }
-import ./samples { accepted_design, sample }
+import ./samples { accepted_design, sample, scale_for }
 import ./sheet { Shape }
 import ./tiling { Tiling }
 
@@ -91,8 +91,7 @@ test "every tiling's rows hang level at the usual number of repeats" {
   pieces = fold(design.pattern())
 
   // These two facets are copies of each other, one repeat apart.
-  cell = tiling.cell()
-  step = cell.across * (36.0 / max(cell.across.length(), cell.up.length()))
+  step = tiling.cell().across * scale_for(tiling, 5.0)
   centers = [origin, step].map(point => {
     piece = pieces.max_by(piece => plane.depth(piece.flat, point)) else panic("empty")
     plane.center(piece.folded)
@@ -106,7 +105,7 @@ test "every tiling's rows hang level at the usual number of repeats" {
 // the first in the same direction as on the sheet.
 fn row_errors(design: Design, pattern: Pattern) -> List<F64> {
   cell = design.tiling.cell()
-  scale = 180.0 / F64(design.repeats) / max(cell.across.length(), cell.up.length())
+  scale = scale_for(design.tiling, F64(design.repeats))
   moves = corner_moves(pattern)
   var errors = List<F64>()
   for step in [cell.across * scale, cell.up * scale] {
@@ -130,7 +129,7 @@ test "a mixed tiling that folds up small hangs level" {
 // This one is smaller still. Its layers would collide, so it's laid out directly.
 test "so does one that folds into a single stack" {
   design = Design { tiling: :truncated_square, shrink: 50.0, turn: 1.0, repeats: 2, shape: :square }
-  scale = 90.0 / design.tiling.cell().across.length()
+  scale = scale_for(design.tiling, 2.0)
   errors =
     row_errors(design, sample(design.tiling, design.shape, scale, design.shrink, design.turn))
   expect not errors.is_empty() and errors.all(error => error < 1e-6)

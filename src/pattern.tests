@@ -1,5 +1,4 @@
-import ./pleats
-import ./samples { sample, single_twist }
+import ./samples { first_directions, sample, sample_layout, single_twist }
 import ./sheet { Shape }
 import ./tiling { Tiling }
 
@@ -36,9 +35,8 @@ test "no two creases cross, even just short of the limit" {
 
 test "a patch has a seam for each of the pattern's creases, between the facets beside it" {
   (scale, turn) = each((45.0, 30.0), (60.0, -45.0))
-  twist = Twist.of(40.0, turn) else panic("it crosses")
-  layout = Layout { block: Block(each(Tiling.all)), twist, scale }
-  directions = pleats.choose(layout.block, twist.pleat_angle) else panic("it doesn't fold")
+  layout = sample_layout(each(Tiling.all), scale, 40.0, turn)
+  directions = first_directions(layout)
   sheet = Shape.square.outline()
   (pattern, patch) = (layout.pattern(directions, sheet), layout.patch(sheet))
 

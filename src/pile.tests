@@ -1,8 +1,7 @@
 import vectors { vec2 }
-import ./block { Block }
-import ./pattern { Layout }
+import ./samples { sample_layout }
 import ./sheet { Shape }
-import ./twist { Shrink, Twist }
+import ./twist { Shrink }
 
 fn line(from_x: F64, from_y: F64, to_x: F64, to_y: F64) -> Segment {
   Segment { from: vec2(from_x, from_y), to: vec2(to_x, to_y) }
@@ -67,8 +66,7 @@ test "folds run together only where they share some of a line" {
 
 // One whole tile, with half of a pleat on each side and a quarter of a hub at each corner.
 fn one_square(shrink: Shrink) -> Pile {
-  twist = Twist.of(shrink, 0.0) else panic("it crosses")
-  Pile(Layout { block: Block(:square), twist, scale: 180.0 }.patch(Shape.square.outline()))
+  Pile(sample_layout(:square, 180.0, shrink, 0.0).patch(Shape.square.outline()))
 }
 
 test "narrow flaps only meet at the corners, and wide ones all meet in the middle" {

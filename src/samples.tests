@@ -1,6 +1,7 @@
 // Patterns and designs for other tests to look at.
 import random
 import ./block { Block }
+import ./corners { CornerDirections }
 import ./design { Design, Refusal }
 import ./model
 import ./pattern { Layout, Pattern }
@@ -9,6 +10,22 @@ import ./sheet { Shape }
 import ./tiling { Tiling }
 import ./twist { Shrink, Turn, Twist }
 
+// The scale at which the tiling repeats that many times across 180 mm. It's worked out here, and
+// not taken from the program, so that tests can check the program's.
+pub fn scale_for(tiling: Tiling, repeats: F64) -> F64 {
+  cell = tiling.cell()
+  180.0 / repeats / max(cell.across.length(), cell.up.length())
+}
+
+pub fn sample_layout(tiling: Tiling, scale: F64, shrink: Shrink, turn: Turn) -> Layout {
+  Layout { block: Block(tiling), twist: Twist.of(shrink, turn) else panic("it crosses"), scale }
+}
+
+// The directions that the search finds, before any trial.
+pub fn first_directions(layout: Layout) -> List<CornerDirections> {
+  pleats.choose(layout.block, layout.twist.pleat_angle) else panic("it doesn't fold")
+}
+
 pub fn sample(
   tiling: Tiling,
   shape: Shape,
@@ -16,14 +33,8 @@ pub fn sample(
   shrink: Shrink = 40.0,
   turn: Turn = 30.0,
 ) -> Pattern {
-  layout = Layout {
-    block: Block(tiling),
-    twist: Twist.of(shrink, turn) else panic("it crosses"),
-    scale,
-  }
-
-  directions = pleats.choose(layout.block, layout.twist.pleat_angle) else panic("it doesn't fold")
-  layout.pattern(directions, shape.outline())
+  layout = sample_layout(tiling, scale, shrink, turn)
+  layout.pattern(first_directions(layout), shape.outline())
 }
 
 // One square twist in the middle of the sheet, 36 mm on a side, with pleats of 45 degrees.

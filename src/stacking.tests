@@ -1,22 +1,12 @@
 import random
-import ./block { Block }
 import ./corners { CornerDirections, by_corner }
 import ./pattern { Layout }
 import ./pleats
+import ./samples { first_directions, sample_layout, scale_for }
 import ./sheet { Shape }
 import ./stack_model
 import ./tiling { Tiling }
-import ./twist { Shrink, Turn, Twist }
 import ./vertex { all_directions, folds_flat }
-
-fn laid_out(tiling: Tiling, shrink: Shrink, turn: Turn, repeats: F64) -> Layout {
-  cell = tiling.cell()
-  Layout {
-    block: Block(tiling),
-    twist: Twist.of(shrink, turn) else panic("it crosses"),
-    scale: 180.0 / repeats / max(cell.across.length(), cell.up.length()),
-  }
-}
 
 // Whether the square sheet stacks. The model has to agree.
 fn stacks(layout: Layout, directions: [CornerDirections]) -> Bool {
@@ -26,10 +16,6 @@ fn stacks(layout: Layout, directions: [CornerDirections]) -> Bool {
   does_stack = rules?.allow(answer) == true
   expect does_stack == stack_model.stacks(layout.pattern(directions, sheet))
   does_stack
-}
-
-fn searched(layout: Layout) -> List<CornerDirections> {
-  pleats.choose(layout.block, layout.twist.pleat_angle) else panic("it doesn't fold")
 }
 
 test "the local tests pass some directions that stack, and some that collide" {
@@ -43,14 +29,14 @@ test "the local tests pass some directions that stack, and some that collide" {
     (Tiling.truncated_square, 40.0, 17.0, false),
   )
 
-  layout = laid_out(tiling, shrink, turn, 4.0)
-  expect stacks(layout, searched(layout)) == does_stack
+  layout = sample_layout(tiling, scale_for(tiling, 4.0), shrink, turn)
+  expect stacks(layout, first_directions(layout)) == does_stack
 }
 
 test "plain pleats stack, and the search's directions for the same lines don't" {
-  layout = laid_out(:square, each(20.0, 50.0, 70.0), 0.0, 3.0)
+  layout = sample_layout(:square, scale_for(:square, 3.0), each(20.0, 50.0, 70.0), 0.0)
   expect stacks(layout, pleats.plain(layout.block, layout.twist.pleat_angle))
-  expect not stacks(layout, searched(layout))
+  expect not stacks(layout, first_directions(layout))
 }
 
 // Directions that pass the local tests, though their pleats needn't fold back and forth.
@@ -77,7 +63,7 @@ fn scrambled_piece_stacks(seed: u64) -> Bool {
   tiling = [Tiling.square, Tiling.square, Tiling.truncated_square][rng.below(3)]
   shrink = F64(10 * (3 + rng.below(6)))
   turn = if rng.below(2) == 0 { 0.0 } else { 80.0 * rng.float() - 40.0 }
-  layout = laid_out(tiling, shrink, turn, 1.0 + 1.5 * rng.float())
+  layout = sample_layout(tiling, scale_for(tiling, 1.0 + 1.5 * rng.float()), shrink, turn)
   stacks(layout, scrambled(layout, edit rng))
 }
 

@@ -1,23 +1,15 @@
-import ./block { Block }
 import ./design { Design }
-import ./samples { any_design }
+import ./samples { first_directions, sample_layout, scale_for, tried_design }
 import ./stack_model
 import ./tiling { Tiling }
-import ./twist { Twist }
 
 type Verdict = kept | changed | refused
 
 // What becomes of the search's directions. The model has to agree.
 fn verdict(asked: Design) -> Verdict {
   design = Design { ..asked, repeats: 4, shape: :square }
-  cell = design.tiling.cell()
-  piece = Layout {
-    block: Block(design.tiling),
-    twist: Twist.of(design.shrink, design.turn) else panic("it crosses"),
-    scale: 45.0 / max(cell.across.length(), cell.up.length()),
-  }
-
-  usual = pleats.choose(piece.block, piece.twist.pleat_angle) else panic("it doesn't fold")
+  piece = sample_layout(design.tiling, scale_for(design.tiling, 4.0), design.shrink, design.turn)
+  usual = first_directions(piece)
   directions = choose(piece, usual) else {
     expect not stack_model.can_stack(design)
     return :refused
@@ -50,5 +42,5 @@ test "directions are kept if they stack, and otherwise changed if any others do"
 
 test "the model agrees about any design that passes the other tests" (seed: u64) {
   set_time_limit(120s)
-  _ = verdict(samples.tried_design(seed))
+  _ = verdict(tried_design(seed))
 }

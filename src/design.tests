@@ -146,17 +146,9 @@ test "a negative twist turns the tiles clockwise" {
   expect crease_view.draw("", design.pattern()).contains("M-6.588457,-24.588457L")
 }
 
-// Ends that are only a rounding away from the other line don't count.
-fn straddles(a: Segment, b: Segment) -> Bool {
-  (from, to) = (a.offset(b.from), a.offset(b.to))
-  min(from, to) < -1e-5 and max(from, to) > 1e-5
-}
-
 test "no two drawn creases cross, in any design that the program accepts" (seed: u64) {
   lines = any_design(seed).drawn_lines() catch Refusal(_) { return }
-  for i, a in lines {
-    expect not lines[..i].any(b => straddles(a, b) and straddles(b, a))
-  }
+  expect not model.any_two_cross(lines)
 }
 
 // This measures the picture with no help from src/inspection.stet.

@@ -81,6 +81,13 @@ pub fn local_refusal(design: Design) -> Refusal? {
   if widest_angle > F64(widest_pleat(design.tiling)) + 1e-7 { :no_directions } else { none }
 }
 
+// Lines that only share an end, or that rounding puts a hair across each other, don't count.
+pub fn any_two_cross(lines: [Segment]) -> Bool {
+  lines.any(a => lines.any(b => straddles(a, b) and straddles(b, a)))
+}
+
+fn straddles(a: Segment, b: Segment) -> Bool { a.offset(b.from) * a.offset(b.to) < -1e-12 }
+
 // A spot in the middle facet, which stays still. It's in line with no vertices.
 const held = vec2(0.00113, 0.00071)
 

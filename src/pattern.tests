@@ -1,3 +1,4 @@
+import ./model
 import ./samples { first_directions, sample, sample_layout, single_twist }
 import ./sheet { Shape }
 import ./tiling { Tiling }
@@ -25,12 +26,10 @@ test "every border between facets is a crease, once" {
   expect (borders - perimeter(pattern.sheet) - 2.0 * creased).abs() < 1e-6
 }
 
-fn straddles(a: Segment, b: Segment) -> Bool { a.offset(b.from) * a.offset(b.to) < -1e-12 }
-
 test "no two creases cross, even just short of the limit" {
   lines =
     sample(each(Tiling.all), :square, turn: each(53.1, -53.1)).creases.map(crease => crease.line)
-  expect not lines.any(a => lines.any(b => straddles(a, b) and straddles(b, a)))
+  expect not model.any_two_cross(lines)
 }
 
 test "a patch has a seam for each of the pattern's creases, between the facets beside it" {

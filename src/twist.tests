@@ -1,4 +1,5 @@
 import vectors { vec2 }
+import ./model
 import ./plane { Segment }
 import ./tiling { Tiling }
 
@@ -44,16 +45,13 @@ fn plain_creases(chosen: Tiling, shrink: F64, turn: F64) -> List<Segment> {
   after + ends
 }
 
-fn straddles(a: Segment, b: Segment) -> Bool { a.offset(b.from) * a.offset(b.to) < -1e-12 }
-
 test "a twist is refused just when some two creases cross" {
   chosen = each(Tiling.all)
   shrink = each(5.0, 40.0, 90.0)
   limit = crossing_limit(shrink)
   turn = each(0.0, limit / 2.0, limit - 0.1, limit + 0.1, 100.0, 170.0) * each(1.0, -1.0)
 
-  creases = plain_creases(chosen, shrink, turn)
-  has_crossing = creases.any(a => creases.any(b => straddles(a, b) and straddles(b, a)))
+  has_crossing = model.any_two_cross(plain_creases(chosen, shrink, turn))
   expect (Twist.of(shrink, turn) is none) == has_crossing
   expect has_crossing == (turn.abs() > limit)
 }

@@ -3,7 +3,7 @@ import ./design { Design, caution }
 import ./ink
 import ./inspection
 import ./pattern { Crease }
-import ./pictures { Element, elements, numbers }
+import ./pictures { Element, crease_paths, elements, numbers, view_box }
 import ./plane { Bounds, Point, Segment }
 import ./samples { accepted_design, crowded_design, sample }
 import ./sheet { Shape }
@@ -59,7 +59,7 @@ test "the sheet is drawn 180 mm wide, and a hexagon is measured from corner to c
 test "lines can be printed, and are finer in a dense pattern" {
   (scale, most) = each((90.0, 0.5), (5.0, 0.2))
   page = elements(draw("", sample(:square, :square, scale: scale)))
-  for path in page.filter(part => part.name == "path" and not part.is_legend) {
+  for path in crease_paths(page) {
     expect 0.1 < path.number("stroke-width") < most
 
     // Even a short valley has room for a dash and a gap.
@@ -78,7 +78,7 @@ fn covers(line: Segment, width: F64, point: Point) -> Bool {
 // since what's under it shows in its gaps.
 fn hidden_creases(page: [Element]) -> Int {
   var painted = List<Segment>(), hidden = 0
-  for path in page.filter(part => part.name == "path" and not part.is_legend) {
+  for path in crease_paths(page) {
     (drawn, width) = (path.lines(), path.number("stroke-width"))
     if path.get("stroke-dasharray") == "none" {
       hidden += painted.count(under => drawn.any(line => covers(line, width, under.middle())))
@@ -134,8 +134,8 @@ test "at every width, the sheet prints that wide, on the page and clear of the w
   pattern = sample(:square, each(Shape.all), scale: 90.0)
   for width in 50..=700 {
     page = elements(draw("A title", pattern, width))
-    [left, top, across, down] = numbers(page[0].get("viewBox")) else panic("no view box")
-    expect page[0].get("width") == "{across}mm" and page[0].get("height") == "{down}mm"
+    view = view_box(page)
+    expect page[0].get("width") == "{view.width}mm" and page[0].get("height") == "{view.height}mm"
 
     corners = sheet_outline(page).corners()
     expect Bounds.around(corners).extent().x == F64(width)
@@ -143,13 +143,15 @@ test "at every width, the sheet prints that wide, on the page and clear of the w
     // A millimeter is more than enough for the thickness of the lines.
     ends = pictures.creases(page).flat_map(crease => [crease.line.from, crease.line.to][..])
     drawn = Bounds.around(corners + ends)
-    expect left + 1.0 < drawn.low.x and drawn.high.x < left + across - 1.0
-    expect top + 1.0 < -drawn.high.y
+    expect view.left + 1.0 < drawn.low.x and drawn.high.x < view.left + view.width - 1.0
+    expect view.top + 1.0 < -drawn.high.y
 
     words = page.filter(part => part.name == "text")
     expect words.map(word => word.text) == ["A title", "mountain", "valley", caution]
     for word in words {
-      expect 1.0 - drawn.low.y + word.number("font-size") < -word.position().y < top + down
+      expect 1.0 - drawn.low.y + word.number("font-size")
+        < -word.position().y
+        < view.top + view.height
     }
   }
 }
@@ -169,15 +171,16 @@ test "only a sheet over 180 mm gets a larger page" {
   expect Bounds.around(sheet_outline(page).corners()).center() == plane.origin
 
   background = page.first_where(part => part.name == "rect") else panic("no background")
-  expect ["x", "y", "width", "height"].map(key => background.number(key)) == numbers(view)
+  expect background.frame() == view_box(page)
 }
 
 // The size of each word and each of the legend's lines, and its place from the page's bottom left.
 fn caption(width: Width) -> List<(Text, Text, Point)> {
   page = elements(draw("A title", samples.single_twist(), width))
-  [left, top, _, down] = numbers(page[0].get("viewBox")) else panic("no view box")
+  view = view_box(page)
+  bottom_left = vec2(view.left, -view.top - view.height)
   page.filter(part => part.name == "text" or part.is_legend).map(part => {
-    (part.get("font-size"), part.get("stroke-width"), part.position() - vec2(left, -top - down))
+    (part.get("font-size"), part.get("stroke-width"), part.position() - bottom_left)
   })
 }
 
@@ -186,8 +189,7 @@ test "the words keep their size, and their corner of the page" {
 }
 
 fn crease_thicknesses(page: [Element]) -> List<F64> {
-  paths = page.filter(part => part.name == "path" and not part.is_legend)
-  paths.map(path => path.number("stroke-width"))
+  crease_paths(page).map(path => path.number("stroke-width"))
 }
 
 test "lines are 0.35 mm thick wherever the printed pattern has room" {

@@ -1,6 +1,6 @@
 // Follows each valley of a finished picture, as a folder would on a print in black and white.
 import ./pattern { Pattern }
-import ./pictures { Element, numbers }
+import ./pictures { Element, crease_paths, numbers }
 import ./plane { Point, Segment }
 import ./sheet { Width }
 
@@ -21,7 +21,7 @@ fn Stroke.inks(self, point: Point) -> Bool {
 }
 
 fn strokes(page: [Element]) -> List<Stroke> {
-  page.filter(part => part.name == "path" and not part.is_legend).flat_map(path => {
+  crease_paths(page).flat_map(path => {
     expect path.get("stroke-linecap") == "round"
     var dashes: (F64, F64)? = none
     if path.direction() == :valley {

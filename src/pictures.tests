@@ -75,6 +75,23 @@ fn Element.point(self, text: Str) -> Point {
 // Where a text begins, or a rectangle's top left corner.
 pub fn Element.position(self) -> Point { vec2(@number("x"), -@number("y")) + @shift }
 
+// A rectangle as SVG has it, with the y axis down.
+pub data Frame { left: F64, top: F64, width: F64, height: F64 }
+
+pub fn view_box(page: [Element]) -> Frame {
+  [left, top, width, height] = numbers(page[0].get("viewBox")) else panic("no view box")
+  Frame { left, top, width, height }
+}
+
+pub fn Element.frame(self) -> Frame {
+  Frame {
+    left: @number("x"),
+    top: @number("y"),
+    width: @number("width"),
+    height: @number("height"),
+  }
+}
+
 pub fn Element.corners(self) -> Polygon { @get("points").words().map(word => @point(word)) }
 
 // A path's lines, each of which is written as "Mx,yLx,y" or "Mx yhlength".
@@ -115,8 +132,13 @@ pub fn Element.direction(self) -> Direction {
   panic("a line is neither solid red nor dashed blue")
 }
 
+// The paths that draw the pattern, and not those of the legend.
+pub fn crease_paths(page: [Element]) -> List<Element> {
+  page.filter(part => part.name == "path" and not part.is_legend)
+}
+
 pub fn creases(page: [Element]) -> List<Crease> {
-  page.filter(part => part.name == "path" and not part.is_legend).flat_map(path => {
+  crease_paths(page).flat_map(path => {
     direction = path.direction()
     path.lines().map(line => Crease { line, direction })
   })

@@ -1,6 +1,6 @@
 import ./backlit_view { Backlit }
 import ./crease_view
-import ./pictures { Element, elements, numbers }
+import ./pictures { Element, elements, view_box }
 import ./samples { single_twist }
 
 fn either_page() -> List<Element> {
@@ -11,13 +11,15 @@ fn either_page() -> List<Element> {
 fn millimeters(length: Str) -> F64? { (try length.strip_suffix("mm")).to_float() }
 
 test "a unit prints as a millimeter, on a page that fits both A4 and Letter" {
-  page = either_page()[0]
-  expect page.name == "svg" and page.get("xmlns") == "http://www.w3.org/2000/svg"
+  page = either_page()
+  (root, view) = (page[0], view_box(page))
+  expect root.name == "svg" and root.get("xmlns") == "http://www.w3.org/2000/svg"
 
-  [left, top, width, height] = numbers(page.get("viewBox")) else panic("no view box")
-  expect millimeters(page.get("width")) == width and millimeters(page.get("height")) == height
-  expect width <= 210.0 and height <= 279.0
-  expect left < -90.0 and top < -90.0 and left + width > 90.0 and top + height > 90.0
+  expect millimeters(root.get("width")) == view.width
+  expect millimeters(root.get("height")) == view.height
+  expect view.width <= 210.0 and view.height <= 279.0
+  expect view.left < -90.0 and view.left + view.width > 90.0
+  expect view.top < -90.0 and view.top + view.height > 90.0
 }
 
 test "the title and the warning can be read, below the picture" {
@@ -33,15 +35,16 @@ test "the title and the warning can be read, below the picture" {
   expect (line.color("fill").brightness() - background.color("fill").brightness()).abs() > 0.5
 
   // A letter is about half as wide as it's tall.
-  [left, top, width, height] = numbers(line.get("viewBox")) else panic("no view box")
+  view = view_box(page)
   start = line.position()
-  expect left < start.x < left + width - 0.5 * line.number("font-size") * F64(words.size)
-  expect 94.0 + line.number("font-size") < -start.y < top + height
+  expect view.left
+    < start.x
+    < view.left + view.width - 0.5 * line.number("font-size") * F64(words.size)
+  expect 94.0 + line.number("font-size") < -start.y < view.top + view.height
 }
 
 test "the background is painted first, over the whole page" {
-  background = either_page()[2]
-  expect background.name == "rect"
-  expect ["x", "y", "width", "height"].map(key => background.number(key))
-    == numbers(background.get("viewBox"))
+  page = either_page()
+  background = page[2]
+  expect background.name == "rect" and background.frame() == view_box(page)
 }

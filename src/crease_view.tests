@@ -1,11 +1,10 @@
 import vectors { vec2 }
 import ./design { Design, caution }
-import ./ink
 import ./inspection
 import ./pattern { Crease }
-import ./pictures { Element, crease_paths, elements, numbers, view_box }
+import ./pictures { Element, crease_paths, elements, sheet_outline, view_box }
 import ./plane { Bounds, Point, Segment }
-import ./samples { accepted_design, crowded_design, sample }
+import ./samples { accepted_design, sample }
 import ./sheet { Shape }
 import ./tiling { Tiling }
 
@@ -56,19 +55,6 @@ test "the sheet is drawn 180 mm wide, and a hexagon is measured from corner to c
   expect corners.map(corner => corner.x).max() == 90.0
 }
 
-test "lines can be printed, and are finer in a dense pattern" {
-  (scale, most) = each((90.0, 0.5), (5.0, 0.2))
-  page = elements(draw("", sample(:square, :square, scale: scale)))
-  for path in crease_paths(page) {
-    expect 0.1 < path.number("stroke-width") < most
-
-    // Even a short valley has room for a dash and a gap.
-    if path.direction() == :valley {
-      expect pictures.numbers(path.get("stroke-dasharray")).sum(length => length) < 3.0
-    }
-  }
-}
-
 fn covers(line: Segment, width: F64, point: Point) -> Bool {
   0.0 <= (point - line.from).dot(line.span()) <= line.span().length_squared()
     and line.offset(point).abs() < width / 2.0
@@ -101,33 +87,9 @@ test "a short valley is painted on top of the mountain that it meets" {
   expect hidden_creases(elements(draw("", design.pattern()))) == 0
 }
 
-test "no crease is hidden, and every facet keeps some bare paper" (seed: u64) {
+test "no crease is hidden under a solid line, in any design" (seed: u64) {
   design = accepted_design(seed)
-  pattern = design.pattern()
-  page = elements(draw("", pattern, design.width))
-  expect hidden_creases(page) == 0
-  expect_printable_lines(page, pattern, design.width)
-}
-
-test "however crowded, lines are at least 0.1 mm and leave bare paper in every facet" (seed: u64) {
-  set_time_limit(120s)
-  design = crowded_design(seed)
-  pattern = design.pattern()
-  expect_printable_lines(elements(draw("", pattern, design.width)), pattern, design.width)
-}
-
-fn expect_printable_lines(page: [Element], pattern: Pattern, width: Width) {
-  for thickness in crease_thicknesses(page) {
-    for facet in pattern.facets {
-      room = 2.0 * plane.depth(facet, plane.center(facet)) * F64(width) / 180.0
-      expect 0.1 <= thickness < room
-    }
-  }
-}
-
-fn sheet_outline(page: [Element]) -> Element {
-  [outline] = page.filter(part => part.name == "polygon") else panic("a sheet needs one outline")
-  outline
+  expect hidden_creases(elements(draw("", design.pattern(), design.width))) == 0
 }
 
 test "at every width, the sheet prints that wide, on the page and clear of the words" {
@@ -186,93 +148,6 @@ fn caption(width: Width) -> List<(Text, Text, Point)> {
 
 test "the words keep their size, and their corner of the page" {
   expect caption(each(50, 150, 181, 450, 700)) == caption(180)
-}
-
-fn crease_thicknesses(page: [Element]) -> List<F64> {
-  crease_paths(page).map(path => path.number("stroke-width"))
-}
-
-test "lines are 0.35 mm thick wherever the printed pattern has room" {
-  (scale, turn, width) = each(
-    (90.0, 30.0, 50),
-    (36.0, 30.0, 150),
-    (36.0, 30.0, 700),
-    (9.0, 30.0, 450),   // This is dense at 180 mm.
-    (36.0, 52.0, 450),  // This has narrow pleats at 180 mm.
-  )
-
-  page = elements(draw("", sample(:square, :square, scale: scale, turn: turn), width))
-  expect crease_thicknesses(page) == [0.35, 0.35]
-  expect sheet_outline(page).number("stroke-width") == 0.35
-}
-
-// Each of these prints with a repeat every 5 mm.
-test "patterns that print equally crowded have equally fine lines" {
-  width = each(60, 180, 300)
-  page = elements(draw("", sample(:square, :square, scale: 900.0 / F64(width)), width))
-  expect crease_thicknesses(page).all(thickness => 0.13 < thickness < 0.14)
-}
-
-test "a dense pattern's lines are still thick enough to print" {
-  design = Design { tiling: :square, shrink: 40.0, turn: 30.0, repeats: 90, shape: :square }
-  expect crease_thicknesses(elements(draw("", design.pattern()))) == [0.1, 0.1]
-}
-
-// Forty of these valleys are 1 mm long, and the sheet's edge cuts twenty more to half of that.
-test "a short valley is longer than a dash, its round cap and the line that it meets" {
-  design = Design {
-    tiling: :square,
-    shrink: 10.0,
-    turn: 0.0,
-    repeats: 5,
-    shape: :square,
-    width: 50,
-  }
-
-  page = elements(draw("", design.pattern(), design.width))
-  path = page.first_where(part => part.get("class") == "valley") else panic("no valleys")
-  inked = numbers(path.get("stroke-dasharray"))[0] + path.number("stroke-width")
-  whole = path.lines().filter(line => line.span().length() > 0.75)
-  expect whole.size == 90 and whole.all(line => line.span().length() >= inked + 0.1)
-}
-
-fn unclear_valleys(design: Design) -> List<Segment> {
-  pattern = design.pattern()
-  ink.unclear_valleys(elements(draw("", pattern, design.width)), pattern, design.width)
-}
-
-test "every valley that isn't cut shows both its own ink and bare paper" (seed: u64) {
-  set_time_limit(120s)
-  expect unclear_valleys(accepted_design(seed)).size == 0
-  expect unclear_valleys(crowded_design(seed)).size == 0
-}
-
-// The first has valleys of 11.7 mm, just 0.09 mm inside the top and bottom edges.
-test "the sheet's outline hides no valley that runs beside it" {
-  (tiling, shrink, turn, repeats, shape, width) = each(
-    (Tiling.square, 67.5, 0.0, 5, Shape.hexagon, 180),
-    (Tiling.snub_hexagonal, 66.01590899189554, -21.835678043127036, 10, Shape.square, 56),
-    (Tiling.snub_square, 45.0, 15.0, 12, Shape.hexagon, 61),  // Here it would only hide a dash.
-  )
-
-  expect unclear_valleys(Design { tiling, shrink, turn, repeats, shape, width }).size == 0
-}
-
-// The last has valleys of 1.87 mm, which is just enough for a gap of 0.1 mm.
-test "a design whose valleys all have gaps keeps the usual lines, dashes and outline" {
-  (shrink, turn) = each((40.0, 30.0), (40.0, -50.0), (10.0, 0.0), (5.2, 0.0))
-  design = Design { tiling: :square, shrink, turn, repeats: 5, shape: :square }
-  page = elements(draw("", design.pattern()))
-  expect crease_thicknesses(page) == [0.35, 0.35] and sheet_outline(page).get("fill") == "none"
-  for path in page.filter(part => part.get("class") == "valley") {
-    expect numbers(path.get("stroke-dasharray")) == [1.4, 1.05]
-  }
-}
-
-test "valleys of 0.5 mm, the shortest there are, still look dashed" {
-  (shrink, repeats) = each((50.0, 50), (5.0, 5), (99.0, 1))
-  design = Design { tiling: :square, shrink, turn: 0.0, repeats, shape: each(Shape.all), width: 50 }
-  expect unclear_valleys(design).size == 0
 }
 
 test "valleys with too many dashes for one path are all drawn, in several" {

@@ -143,3 +143,8 @@ pub fn creases(page: [Element]) -> List<Crease> {
     path.lines().map(line => Crease { line, direction })
   })
 }
+
+pub fn sheet_outline(page: [Element]) -> Element {
+  [outline] = page.filter(part => part.name == "polygon") else panic("a sheet needs one outline")
+  outline
+}

@@ -1,12 +1,15 @@
 import vectors { vec2 }
-import ./design { Design, caution }
+import ./design { Design, Refusal, caution }
 import ./inspection
+import ./model
 import ./pattern { Crease }
-import ./pictures { Element, crease_paths, elements, sheet_outline, view_box }
+import ./pictures { Element, crease_paths, elements, is_same_line, sheet_outline, view_box }
 import ./plane { Bounds, Point, Segment }
-import ./samples { accepted_design, sample }
+import ./samples { accepted_design, any_design, sample }
 import ./sheet { Shape }
 import ./tiling { Tiling }
+
+// Where the creases are.
 
 test "the picture has every crease, in its place and its color" {
   pattern = sample(:snub_hexagonal, :hexagon)
@@ -19,7 +22,7 @@ test "the picture has every crease, in its place and its color" {
   }))
 }
 
-test "the creases still pass the local tests as they're written" {
+test "the creases pass the local tests as they're written in the picture" {
   pattern = sample(each(Tiling.all), :square, turn: each(30.0, -40.0))
   expect inspection.passes(Pattern {
     ..pattern,
@@ -27,33 +30,71 @@ test "the creases still pass the local tests as they're written" {
   })
 }
 
-expect draw("", samples.single_twist()).contains(caution)
+fn Design.drawn_lines(self) -> List<Segment> {
+  pictures.creases(elements(draw("", @pattern(), @width))).map(crease => crease.line)
+}
 
-test "the legend names each kind of line, just to the right of it" {
-  legend = elements(draw("", samples.single_twist())).filter(part => part.is_legend)
-  words = legend.filter(part => part.name == "text")
-  expect words.map(word => word.text) == ["mountain", "valley"]
+test "the drawn creases are those of the tiling, shrunk and turned as was asked" (seed: u64) {
+  design = accepted_design(seed)
+  drawn = design.drawn_lines()
+  wanted = model.creases(design)
+  expect drawn.all(line => wanted.any(other => is_same_line(line, other)))
 
-  keys = legend.filter(part => part.name == "path")
-  for word in words {
-    [key] = keys.filter(key => (key.lines()[0].to - word.position()).length() < 4.0)
-      else panic("a word needs one line beside it")
-    expect key.direction().name == word.text
+  sheet = model.printed_sheet(design)
+  for line in wanted.filter(line => plane.depth(sheet, line.middle()) > 1e-4) {
+    expect drawn.count(other => is_same_line(line, other)) == 1
   }
 }
 
-test "the sheet is drawn 180 mm wide, and a hexagon is measured from corner to corner" {
-  (shape, sides, side) = each((Shape.square, 4, 180.0), (Shape.hexagon, 6, 90.0))
-  outline = sheet_outline(elements(draw("", sample(:square, shape))))
-  expect outline.get("fill") == "none" and outline.color("stroke").brightness() < 0.5
-  expect outline.number("stroke-width") > 0.1
-
-  corners = outline.corners()
-  expect corners.size == sides
-  expect plane.sides(corners).all(edge => (edge.span().length() - side).abs() < 1e-5)
-  expect corners.map(corner => corner.x).min() == -90.0
-  expect corners.map(corner => corner.x).max() == 90.0
+// The middle tile is 36 mm wide. Turned clockwise, its top left corner rises toward the top middle.
+test "a negative twist turns the tiles clockwise" {
+  design = Design { tiling: :square, shrink: 80.0, turn: -30.0, repeats: 1, shape: :square }
+  expect draw("", design.pattern()).contains("M-6.588457,-24.588457L")
 }
+
+test "no two drawn creases cross, in any design that the program accepts" (seed: u64) {
+  lines = any_design(seed).drawn_lines() catch Refusal(_) { return }
+  expect not model.any_two_cross(lines)
+}
+
+// This measures the picture with no help from src/inspection.stet.
+test "every drawn vertex passes both of the spec's tests" (seed: u64) {
+  design = accepted_design(seed)
+  creases = pictures.creases(elements(draw("", design.pattern(), design.width)))
+  ends = creases.flat_map(
+    crease => [
+      crease,
+      Crease { ..crease, line: Segment { from: crease.line.to, to: crease.line.from } },
+    ][..]
+  )
+
+  sheet = model.printed_sheet(design)
+  inside = ends.filter(end => plane.depth(sheet, end.line.from) > 1e-4)
+  for _, rays in inside.group_by(end => plane.key(end.line.from)) {
+    expect rays.size == 4 and rays.count(ray => ray.direction == :mountain) is 1 | 3
+
+    // Coordinates have six places, so a short crease's heading is less exact.
+    rounding = rays.sum(ray => (1.5e-6 / ray.line.span().length()).to_degrees())
+    headings = rays.map(ray => plane.heading(ray.line.span())).sorted_by(heading => heading)
+    expect (headings[1] - headings[0] + headings[3] - headings[2] - 180.0).abs() < rounding
+  }
+}
+
+test "valleys with too many dashes for one path are all drawn, in several" {
+  pattern = sample(:square, :square)
+  printout = Printout(pattern, 180)
+  whole: Html = "{creases(printout, :valley)}"
+  split: Html = "{creases(printout, :valley, most_dashes: 100.0)}"
+  paths = elements(split.text())
+  expect pictures.creases(paths) == pictures.creases(elements(whole.text()))
+
+  // A path ends with the valley that fills it, and none of these has ten dashes.
+  counts = paths.map(path => path.lines().sum(line => line.span().length()) / 2.45)
+  expect counts.size > 1 and counts.all(count => count < 110.0)
+  expect counts[..counts.size - 1].all(count => count >= 100.0)
+}
+
+// Which creases are on top.
 
 fn covers(line: Segment, width: F64, point: Point) -> Bool {
   0.0 <= (point - line.from).dot(line.span()) <= line.span().length_squared()
@@ -90,6 +131,36 @@ test "a short valley is painted on top of the mountain that it meets" {
 test "no crease is hidden under a solid line, in any design" (seed: u64) {
   design = accepted_design(seed)
   expect hidden_creases(elements(draw("", design.pattern(), design.width))) == 0
+}
+
+// The page.
+
+expect draw("", samples.single_twist()).contains(caution)
+
+test "the legend names each kind of line, just to the right of it" {
+  legend = elements(draw("", samples.single_twist())).filter(part => part.is_legend)
+  words = legend.filter(part => part.name == "text")
+  expect words.map(word => word.text) == ["mountain", "valley"]
+
+  keys = legend.filter(part => part.name == "path")
+  for word in words {
+    [key] = keys.filter(key => (key.lines()[0].to - word.position()).length() < 4.0)
+      else panic("a word needs one line beside it")
+    expect key.direction().name == word.text
+  }
+}
+
+test "the sheet is drawn 180 mm wide, and a hexagon is measured from corner to corner" {
+  (shape, sides, side) = each((Shape.square, 4, 180.0), (Shape.hexagon, 6, 90.0))
+  outline = sheet_outline(elements(draw("", sample(:square, shape))))
+  expect outline.get("fill") == "none" and outline.color("stroke").brightness() < 0.5
+  expect outline.number("stroke-width") > 0.1
+
+  corners = outline.corners()
+  expect corners.size == sides
+  expect plane.sides(corners).all(edge => (edge.span().length() - side).abs() < 1e-5)
+  expect corners.map(corner => corner.x).min() == -90.0
+  expect corners.map(corner => corner.x).max() == 90.0
 }
 
 test "at every width, the sheet prints that wide, on the page and clear of the words" {
@@ -148,18 +219,4 @@ fn caption(width: Width) -> List<(Text, Text, Point)> {
 
 test "the words keep their size, and their corner of the page" {
   expect caption(each(50, 150, 181, 450, 700)) == caption(180)
-}
-
-test "valleys with too many dashes for one path are all drawn, in several" {
-  pattern = sample(:square, :square)
-  printout = Printout(pattern, 180)
-  whole: Html = "{creases(printout, :valley)}"
-  split: Html = "{creases(printout, :valley, most_dashes: 100.0)}"
-  paths = elements(split.text())
-  expect pictures.creases(paths) == pictures.creases(elements(whole.text()))
-
-  // A path ends with the valley that fills it, and none of these has ten dashes.
-  counts = paths.map(path => path.lines().sum(line => line.span().length()) / 2.45)
-  expect counts.size > 1 and counts.all(count => count < 110.0)
-  expect counts[..counts.size - 1].all(count => count >= 100.0)
 }

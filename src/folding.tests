@@ -77,7 +77,7 @@ test "rows of twists hang level" {
   expect is_near(plane.heading(plane.center(neighbor.folded)), 0.0)
 }
 
-test "a grid that folds into a single stack hangs level too" {
+test "a grid that folds into a single stack hangs level" {
   scale = each(180.0, 90.0, 60.0, 36.0)
   pieces = fold(sample(:square, :square, scale: scale, shrink: 50.0, turn: 0.0))
   extent = plane.Bounds.around(pieces.flat_map(piece => piece.folded)).extent()
@@ -126,8 +126,8 @@ test "a mixed tiling that folds up small hangs level" {
   expect not errors.is_empty() and errors.all(error => error < 1e-6)
 }
 
-// This one is smaller still. Its layers would collide, so it's laid out directly.
-test "so does one that folds into a single stack" {
+// This design's layers would collide, so it's laid out directly.
+test "a mixed tiling that folds into a single stack hangs level" {
   design = Design { tiling: :truncated_square, shrink: 50.0, turn: 1.0, repeats: 2, shape: :square }
   scale = scale_for(design.tiling, 2.0)
   errors =

@@ -148,3 +148,9 @@ pub fn sheet_outline(page: [Element]) -> Element {
   [outline] = page.filter(part => part.name == "polygon") else panic("a sheet needs one outline")
   outline
 }
+
+// Whether they're the same but for a picture's rounding, whichever way each runs.
+pub fn is_same_line(a: Segment, b: Segment) -> Bool {
+  (a.from + a.to - b.from - b.to).max_abs_component() < 1e-5
+    and min((a.from - b.from).length(), (a.from - b.to).length()) < 1e-5
+}

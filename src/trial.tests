@@ -1,5 +1,11 @@
+import ./crease_view
 import ./design { Design }
-import ./samples { first_directions, sample_layout, scale_for, tried_design }
+import ./pattern { Crease, Pattern }
+import ./pictures { elements, is_same_line }
+import ./plane
+import ./samples {
+  accepted_design, first_directions, refusal_of, sample_layout, scale_for, tried_design,
+}
 import ./stack_model
 import ./tiling { Tiling }
 
@@ -40,7 +46,49 @@ test "directions are kept if they stack, and otherwise changed if any others do"
   expect verdict(Design { tiling, shrink, turn, repeats: 4, shape: :square }) == wanted
 }
 
-test "the model agrees about any design that passes the other tests" (seed: u64) {
+test "the model of stacking agrees about any design that gets as far as the trial" (seed: u64) {
   set_time_limit(120s)
   _ = verdict(tried_design(seed))
+}
+
+// Here folds are neither quite along the same line nor clear of each other.
+test "a square twist is accepted however slight, even in a single stack" {
+  turn = each(1e-9, 1e-7, -1e-6, 3e-6, 1e-5, -1e-4, 1e-3)
+  shrink = each(40.0, 50.0, 50.00001)
+  expect Design { tiling: :square, shrink, turn, repeats: 2, shape: :square }.is_accepted()
+}
+
+// One repeat has pleats over 0.5 mm across, where the trial piece's are under that.
+test "the trial piece's pleats may be too narrow to fold" {
+  design = Design { tiling: :square, shrink: 40.0, turn: 52.7, repeats: 1, shape: :square }
+  expect design.is_accepted() and refusal_of(Design { ..design, repeats: 4 }) == :narrow_pleats
+}
+
+test "a small sheet stacks with the directions that are printed" (seed: u64) {
+  set_time_limit(120s)
+  design = accepted_design(seed)
+  pattern = design.pattern()
+  creases = pictures.creases(elements(crease_view.draw("", pattern)))
+  expect stack_model.stacks(pattern) and stack_model.is_allowed(pattern, design)
+  expect pattern.creases.all(crease => creases.any(drawn => {
+    drawn.direction == crease.direction and is_same_line(drawn.line, crease.line)
+  }))
+}
+
+test "the middle 4 repeats of a larger sheet stack" {
+  (tiling, shrink, turn) = each(
+    (Tiling.triangle, 50.0, 25.0),
+    (Tiling.square, 40.0, 15.0),
+    (Tiling.trihexagonal, 70.0, -35.0),
+  )
+
+  pattern = Design { tiling, shrink, turn, repeats: 7, shape: tiling.sheet }.pattern()
+  sheet = Shape.square.outline().map(corner => corner * (4.0 / 7.0))
+  creases =
+    pattern.creases.filter_map(crease => Crease { ..crease, line: try crease.line.clip(sheet) })
+  expect stack_model.stacks(Pattern {
+    ..pattern,
+    sheet,
+    creases: creases.filter(crease => plane.depth(sheet, crease.line.middle()) > 1e-6),
+  })
 }

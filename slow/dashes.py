@@ -1,23 +1,21 @@
 #!/usr/bin/env python3
 # Shows a sheet of over a million valleys in Chromium, and looks for gaps in those near one corner.
 # It takes about a minute. Run it in an empty folder, with the built program's path in PROGRAM.
-import base64
 import re
 import sys
 from pathlib import Path
 
-sys.dont_write_bytecode = True
 sys.path.append(str(Path(__file__).resolve().parents[1] / "test"))
-from printer import Viewer
-from viewer import PIXELS_PER_MM, read_png
+from chromium import PIXELS_PER_MM, Chromium, fold
 
 # The part of the page that's looked at, in pixels, and where the page begins, in millimeters.
 CLIP = {"x": 30, "y": 30, "width": 40, "height": 40, "scale": 12}
 PAGE_CORNER = -358
 
-with Viewer() as viewer:
-    viewer.show("square -t 0 -r 560 -w 700")
-    rows = read_png(base64.b64decode(viewer.call("Page.captureScreenshot", clip=CLIP)["data"]))
+picture = fold("square -t 0 -r 560 -w 700") / "creases.svg"
+with Chromium() as browser:
+    browser.show(picture)
+    rows = browser.screenshot(clip=CLIP)
 
 
 def is_bare(x, y):
@@ -30,7 +28,7 @@ def has_gap(ax, ay, bx, by):
     return any(is_bare(ax + (bx - ax) * i / 20, ay + (by - ay) * i / 20) for i in range(20))
 
 
-paths = "".join(re.findall(r'class="valley"[^>]* d="([^"]*)"', Path("out/creases.svg").read_text()))
+paths = "".join(re.findall(r'class="valley"[^>]* d="([^"]*)"', picture.read_text()))
 valleys = (list(map(float, ends)) for ends in re.findall(r"M(\S+),(\S+)L(\S+),([-\d.]+)", paths))
 seen = [valley for valley in valleys if all(-350 < at < -340 for at in valley)]
 solid = [valley for valley in seen if not has_gap(*valley)]

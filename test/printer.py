@@ -1,73 +1,14 @@
 #!/usr/bin/env python3
 # Prints the built program's crease patterns from a real viewer, at 100% with its default margins,
 # and measures the PDFs. Only a viewer can tell what it does to fit a page on the paper.
-import base64
-import json
-import os
 import random
 import re
-import shutil
-import subprocess
-import sys
 import zlib
-from pathlib import Path
 
-MM_PER_INCH = 25.4
+from chromium import MM_PER_INCH, Chromium, fold, skip_unless_installed
 
 # Letter, Tabloid, and A4 to A0.
 PAPERS = [(215.9, 279.4), (279.4, 431.8), (210, 297), (297, 420), (420, 594), (594, 841), (841, 1189)]
-
-
-# Chromium's command line can't choose the paper, so this drives it by its debugging pipes.
-class Viewer:
-    def __enter__(self):
-        here = Path.cwd()
-        self.process = subprocess.Popen(
-            ["sh", "-c", 'exec timeout 300 chromium "$@" 3<&0 4>&1 >/dev/null 2>&1', "sh",
-             "--headless", "--no-sandbox", "--disable-gpu", "--disable-background-networking",
-             "--remote-debugging-pipe", f"--user-data-dir={here / 'profile'}"],
-            env={**os.environ, "HOME": str(here)}, stdin=subprocess.PIPE, stdout=subprocess.PIPE)
-        self.unread, self.events, self.tab = bytearray(), [], {}
-        target = self.call("Target.createTarget", url="about:blank")
-        self.tab = self.call("Target.attachToTarget", flatten=True, **target)
-        self.call("Page.enable")
-        return self
-
-    def __exit__(self, *_):
-        self.process.communicate()  # It quits when its pipe is closed.
-
-    def receive(self):
-        piece = self.unread
-        while b"\0" not in piece:
-            piece = self.process.stdout.read1()
-            assert piece, "Chromium has stopped"
-            self.unread += piece
-        message, _, self.unread = self.unread.partition(b"\0")
-        message = json.loads(message)
-        self.events.append(message.get("method"))
-        return message
-
-    def call(self, method, **params):
-        request = {"id": 1, "method": method, "params": params, **self.tab}
-        self.process.stdin.write(json.dumps(request).encode() + b"\0")
-        self.process.stdin.flush()
-        while "id" not in (reply := self.receive()):
-            pass
-        assert "result" in reply, reply
-        return reply["result"]
-
-    def show(self, options):
-        subprocess.run([os.environ["PROGRAM"], "fold", *options.split(), "-o", "out"],
-                       check=True, stdout=subprocess.DEVNULL)
-        self.events.clear()
-        self.call("Page.navigate", url=Path("out/creases.svg").resolve().as_uri())
-        while "Page.loadEventFired" not in self.events:
-            self.receive()
-
-    def print_on(self, paper):
-        across, down = (side / MM_PER_INCH for side in paper)
-        reply = self.call("Page.printToPDF", scale=1, paperWidth=across, paperHeight=down)
-        return base64.b64decode(reply["data"])
 
 
 # Yields the color of each path that's stroked on the first page, and its subpaths. Those are lists
@@ -112,10 +53,10 @@ def papers_for(width):
     return [paper for paper in papers if paper[0] >= across and paper[1] >= down]
 
 
-def check_size(viewer, width, shape):
-    viewer.show(f"square -w {width} --sheet {shape}")
+def check_size(browser, width, shape):
+    browser.show(fold(f"square -w {width} --sheet {shape}") / "creases.svg")
     for paper in papers_for(width):
-        pdf, case = viewer.print_on(paper), f"a {shape} of {width} mm on {paper}"
+        pdf, case = browser.print_on(paper), f"a {shape} of {width} mm on {paper}"
         pages = len(re.findall(rb"/Type /Page\b", pdf))
         assert pages == 1, f"{case} takes {pages} pages"
 
@@ -129,15 +70,12 @@ def check_size(viewer, width, shape):
 
 
 if __name__ == "__main__":
-    if not shutil.which("chromium"):
-        Path(os.environ["SKIP_FILE"]).write_text("Chromium isn't installed")
-        sys.exit(0)
-
-    with Viewer() as viewer:
+    skip_unless_installed()
+    with Chromium() as browser:
         # The pages for 194 and 281 mm are exactly as wide as A4 and A3.
         for width in [150, 180, 280, 50, 181, 194, 281, 700]:
-            check_size(viewer, width, "square")
+            check_size(browser, width, "square")
 
         rng = random.Random(1)
         for _ in range(8):
-            check_size(viewer, rng.randint(50, 700), rng.choice(["square", "hexagon"]))
+            check_size(browser, rng.randint(50, 700), rng.choice(["square", "hexagon"]))

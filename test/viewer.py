@@ -1,56 +1,12 @@
 #!/usr/bin/env python3
 # Shows the built program's backlit views in a real viewer, and compares the pixels with the number
 # of layers at each spot. Only a viewer can tell what the style sheet and the blending really do.
-import os
-import shutil
-import struct
-import subprocess
-import sys
-import zlib
 from collections import defaultdict
-from pathlib import Path
 from xml.etree import ElementTree
 
+from chromium import PIXELS_PER_MM, Chromium, fold, skip_unless_installed
+
 SVG = "{http://www.w3.org/2000/svg}"
-PIXELS_PER_MM = 96 / 25.4
-
-
-def screenshot(picture):
-    here = Path.cwd()
-    subprocess.run(
-        ["chromium", "--headless", "--no-sandbox", "--disable-gpu", "--hide-scrollbars",
-         "--disable-background-networking", "--force-color-profile=srgb", "--window-size=760,1000",
-         f"--user-data-dir={here / 'profile'}", f"--screenshot={picture}.png", picture.as_uri()],
-        env={**os.environ, "HOME": str(here)}, check=True, capture_output=True, timeout=120)
-    return read_png(Path(f"{picture}.png").read_bytes())
-
-
-def predicted(kind, left, up, corner):
-    if kind == 4:
-        return min((left, up, corner), key=lambda near: abs(left + up - corner - near))
-    return (0, left, up, (left + up) // 2)[kind]
-
-
-# Returns a row of red, green and blue bytes for each line of pixels.
-def read_png(data):
-    width, height, depth, color_type = struct.unpack(">IIBB", data[16:26])
-    assert (depth, color_type) == (8, 2), "the screenshot isn't plain RGB"
-    packed, at = b"", 8
-    while at < len(data):
-        size, name = struct.unpack(">I4s", data[at:at + 8])
-        if name == b"IDAT":
-            packed += data[at + 8:at + 8 + size]
-        at += size + 12
-
-    raw, stride = zlib.decompress(packed), 3 * width + 1
-    rows, above = [], bytes(stride + 2)
-    for y in range(height):
-        kind, row = raw[y * stride], bytearray(3) + raw[y * stride + 1:(y + 1) * stride]
-        for i in range(3, len(row)):
-            row[i] = (row[i] + predicted(kind, row[i - 3], above[i], above[i - 3])) % 256
-        rows.append(row[3:])
-        above = row
-    return rows
 
 
 # How far inside a convex polygon the point is, whichever way the corners run.
@@ -61,12 +17,12 @@ def depth(corners, x, y):
     return max(min(offsets), -max(offsets)) if offsets else -180
 
 
-def check(options):
-    subprocess.run([os.environ["PROGRAM"], "fold", *options.split(), "-o", "out"], check=True)
-    picture = Path("out/backlit.svg").resolve()
+def check(browser, options):
+    picture = fold(options) / "backlit.svg"
     page = ElementTree.parse(picture).getroot()
     left, top = map(float, page.get("viewBox").split()[:2])
-    rows = screenshot(picture)
+    browser.show(picture)
+    rows = browser.screenshot()
 
     def color_at(x, y):
         column = int((x - left) * PIXELS_PER_MM)
@@ -98,9 +54,7 @@ def check(options):
 
 
 if __name__ == "__main__":
-    if not shutil.which("chromium"):
-        Path(os.environ["SKIP_FILE"]).write_text("Chromium isn't installed")
-        sys.exit(0)
-
-    check("trihexagonal -s 40 -t 30 -r 2")
-    check("square -s 45 -t -8 -r 3")
+    skip_unless_installed()
+    with Chromium() as browser:
+        check(browser, "trihexagonal -s 40 -t 30 -r 2")
+        check(browser, "square -s 45 -t -8 -r 3")

@@ -4,7 +4,7 @@
 // neighbors'.
 import ./block { Block, Spot, lowest_corner, ring }
 import ./corners { CornerDirections, as_answer, by_corner, end_unknown, flatten, side_unknown }
-import ./search { Unknown, Junction, Puzzle }
+import ./search { Junction, Puzzle, Unknown }
 import ./tiling { Sides }
 import ./vertex { Angle, Angles, Direction, alternate_equally, folds_flat, half_turn }
 

@@ -5,8 +5,8 @@ import ./pen { Pen, Stretch, full_width }
 import ./plane { Point, Segment }
 import ./sheet { Width }
 
-// The average facet is at least this many line widths across, which is room for two and a half
-// dashes with their gaps. Otherwise a dense pattern would be more ink than paper.
+// Lines get finer to keep the average facet this many line widths across, which is room for two and
+// a half dashes with their gaps. That keeps a dense pattern from looking heavier as it gets finer.
 const widths_per_facet = 18.0
 
 // How many line widths of a crease can lie under other creases' ink, at each of its ends.

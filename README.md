@@ -100,7 +100,7 @@ It's proved that the program's test of a vertex passes exactly when the three lo
 Every run checks that the chosen directions pass at every corner of the block, and that mountains and valleys differ by two wherever creases end inside the finished sheet. It's proved that neither check is skipped, and that the second counts every crease. Every run also measures the angles at those vertices, to 0.0001°. That measuring is only tested, and so are telling which ends are on the sheet's edge, and that the sheet has all of its creases.
 
 ### Creases never cross, pleats are never too narrow, and the sheet is never blank
-Unless its creases cross, a design is proved to be refused for narrow pleats just when one measures under 0.5 mm at the chosen width, by more than rounding. That's proved to be the only refusal that depends on the width. A pattern that's accepted is proved to have at least one crease.
+Unless its creases cross, a design is proved to be refused for narrow pleats just when one measures under 0.5 mm at the chosen width, by more than rounding. It's also proved that a design that's accepted at one width is only refused at another for that reason. A pattern that's accepted is proved to have at least one crease.
 
 Measuring the pleats is only tested. So are that no two drawn creases cross, that a twist is only refused for crossing when some two would, and that a design is only refused as blank when its sheet is.
 
